@@ -1,0 +1,108 @@
+// The sample: which reviews have been dealt, which of those have been read, and their marks.
+import ./marks { Mark }
+
+// Where a review is: its group's position, and how far down that group's shuffled deck it lies.
+pub data Place { group: Size, depth: Size }
+
+pub data Card { place: Place, marks: List<Mark> = [] }
+
+// `sizes` has the number of reviews in each group. The cards are in the order they were dealt, and
+// the first `read_count` have been read. So there's no way to skip a card that looks dull.
+pub type Sample {
+  pub readonly sizes: List<Size> = [],
+  pub readonly cards: List<Card> = [],
+  pub readonly read_count: Size = 0,
+}
+  claim @read_count <= @cards.size
+  claim every card in @cards {
+    card.place.group < @sizes.size and card.place.depth < @sizes[card.place.group]
+  }
+  // Each group is dealt from the top of its deck, with no review passed over or dealt twice.
+  claim every at in 0..@cards.size {
+    @cards[at].place.depth == count_from(@cards[..at], @cards[at].place.group)
+  }
+  claim every group in 0..@sizes.size { count_from(@cards, group) <= @sizes[group] }
+
+pub fn count_from(cards: [Card], group: Int) -> Size {
+  cards.count(card => card.place.group == group)
+}
+
+pub fn Sample.new() -> Sample { Sample {} }
+
+pub fn Sample.read_cards(self) -> [Card] { @cards[..@read_count] }
+
+pub fn Sample.add_groups(edit self, sizes: [Size]) {
+  claim identical(self, Sample { ..old self, sizes: @sizes }) and @sizes == old @sizes + sizes
+
+  @sizes.extend(sizes)
+}
+
+// Deals the top review of a group's deck, unless there are none left.
+pub fn Sample.deal_from(edit self, group: Size) {
+  require group < @sizes.size
+  spec dealt = count_from(old @cards, group)
+  claim @cards
+    == if dealt < @sizes[group] {
+      old @cards + [Card { place: Place { group, depth: dealt } }]
+    } else {
+      old @cards
+    }
+
+  claim @sizes == old @sizes and @read_count == old @read_count
+
+  depth = count_from(@cards, group)
+  if depth < @sizes[group] { @cards.push(Card { place: Place { group, depth } }) }
+}
+
+// Deals `count` more cards, or as many as are left.
+pub fn Sample.deal(edit self, count: Size) {
+  claim @sizes == old @sizes and @read_cards() == (old self).read_cards()
+
+  for _ in 0..count {
+    dealt = List.filled_by(@sizes.size, group => count_from(@cards, group))
+    @deal_from(neediest(@sizes, dealt) else return)
+  }
+}
+
+// Returns the group in which each dealt card has to stand for the most reviews, or the largest of
+// those that have no card yet. It never sees a mark, so what has been found can't steer the sample.
+fn neediest(sizes: [Size], dealt: [Size]) -> Size? {
+  require sizes.size == dealt.size
+  claim (result is none) == every group in 0..sizes.size { dealt[group] >= sizes[group] }
+  claim if result is some(chosen) { chosen < sizes.size and dealt[chosen] < sizes[chosen] }
+
+  // No group gets a second card while another is waiting for its first.
+  claim if result is some(chosen) and dealt[chosen] > 0 {
+    every group in 0..sizes.size { dealt[group] > 0 or sizes[group] == 0 }
+  }
+
+  var best: Size? = none
+  for group in 0..sizes.size {
+    if dealt[group] >= sizes[group] { continue }
+    rival = best else group
+    (ours, theirs) = (sizes[group] * dealt[rival], sizes[rival] * dealt[group])
+    if ours > theirs or (ours == theirs and sizes[group] >= sizes[rival]) { best = group }
+  }
+
+  best
+}
+
+// Counts a card as read, if it's the next one. Finishing the same card twice does nothing.
+pub fn Sample.finish(edit self, card: Int) {
+  claim @sizes == old @sizes and @cards == old @cards
+  claim @read_count
+    == if card == old @read_count and card < @cards.size { card + 1 } else { old @read_count }
+
+  if card == @read_count and card < @cards.size { @read_count += 1 }
+}
+
+pub fn Sample.set_marks(edit self, card: Size, take marks: List<Mark>) {
+  require card < @cards.size
+  claim @sizes == old @sizes and @read_count == old @read_count
+  claim @cards.size == old @cards.size and @cards[card].marks == old marks
+  claim every at in 0..@cards.size {
+    @cards[at].place == (old @cards)[at].place and (at == card or @cards[at] == (old @cards)[at])
+  }
+
+  @cards[card].marks = marks
+}
