@@ -1,0 +1,80 @@
+import random
+
+fn tally(size: Size, read: Size, hits: Size) -> Tally { Tally { size, read, hits } }
+
+fn estimate_of(tallies: [Tally]) -> Estimate { estimate(tallies) else panic("something was read") }
+
+test "a group counts by its size, and not by how much of it was read" {
+  // Half of the sample complains, but that's 80% of 100 reviews and 20% of 900.
+  found = estimate_of([tally(100, 10, 8), tally(900, 10, 2)])
+  expect (found.likely, found.population, found.unknown) == (260_000, 1000, 0)
+}
+
+test "a group with nothing read is neither guessed at nor taken for zero" {
+  alone = estimate_of([tally(100, 10, 5)])
+  found = estimate_of([tally(100, 10, 5), tally(300, 0, 0)])
+  expect (found.likely, found.unknown) == (50_000, 300)
+  expect (found.low, found.high) == (alone.low, alone.high + 300_000)
+}
+
+expect estimate([]) is none
+expect estimate([tally(300, 0, 0)]) is none
+
+test "there's no uncertainty once everything has been read" {
+  found = estimate_of([tally(7, 7, 3), tally(1, 1, 1)])
+  expect (found.low, found.likely, found.high) == (4000, 4000, 4000)
+}
+
+test "finding nothing in a few reviews doesn't rule a complaint out" {
+  expect estimate_of([tally(1000, 2, 0), tally(1000, 2, 0)]).high > 1_000_000
+}
+
+// These are the examples of Newcombe (1998), "Two-sided confidence intervals for the single
+// proportion", for the score method with a continuity correction.
+test "one huge group gives the published intervals" {
+  for (read, hits, low, high) in [
+    (263, 81, 0.2535, 0.3682),
+    (148, 15, 0.0598, 0.1644),
+    (20, 0, 0.0, 0.2005),
+    (29, 1, 0.0018, 0.1963),
+  ] {
+    found = estimate_of([tally(1_000_000_000, read, hits)])
+    expect (F64(found.low) / 1e12).is_near(low, 0.0001)
+    expect (F64(found.high) / 1e12).is_near(high, 0.0001)
+  }
+}
+
+// Here `hits` is the true number in the whole group. Returns how many of 1,000 samples give a range
+// that holds the truth.
+fn times_covered(truth: [(Size, Size, Size)]) -> Int {
+  total = truth.sum(((_, _, hits)) => hits) * per_review
+  var rng = random.new(1), covered = 0
+  for _ in 0..1000 {
+    var tallies = List<Tally>()
+    for (size, read, hits) in truth {
+      var drawn = 0
+      for taken in 0..read {
+        if rng.below(size - taken) < hits - drawn { drawn += 1 }
+      }
+
+      tallies.push(tally(size, read, drawn))
+    }
+
+    found = estimate_of(tallies)
+    if found.low <= total <= found.high { covered += 1 }
+  }
+
+  covered
+}
+
+test "the range holds the truth in at least 95% of samples, even for awkward launches" {
+  // A common complaint, a rare one, and one from groups that have a single review read.
+  expect times_covered([(900, 12, 500), (600, 8, 200), (3000, 40, 90)]) >= 950
+  expect times_covered([(900, 12, 30), (600, 8, 10), (3000, 40, 5)]) >= 950
+  expect times_covered([(500, 1, 250), (400, 1, 100), (300, 1, 200), (900, 1, 90)]) >= 950
+
+  // The complaint lies in a thinly read group, in a heavily read one, and in nearly finished ones.
+  expect times_covered([(500, 3, 200), (4000, 100, 20)]) >= 950
+  expect times_covered([(200, 60, 120), (4000, 10, 200)]) >= 950
+  expect times_covered([(30, 27, 12), (20, 18, 3)]) >= 950
+}

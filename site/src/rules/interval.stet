@@ -1,0 +1,65 @@
+// The 95% interval around a weighted share.
+//
+// The textbook "share ± 2 standard errors" shrinks to nothing when a few reviews from each group
+// happen to agree, which is usual for a rare complaint. So this is Wilson's interval, with a
+// continuity correction, for the size of plain random sample that would be just as informative.
+import ./estimate { Tally }
+
+const z = 1.96
+
+// Returns the lowest and highest plausible share among the groups that have something read.
+pub fn of(tallies: [Tally]) -> (F64, F64) {
+  known = tallies.filter(tally => not tally.is_unknown())
+  population = F64(known.sum(tally => tally.size))
+  var share = 0.0
+  for tally in known { share += F64(tally.size) / population * rate(tally) }
+
+  var (low, high) = pooled(known, population, share)
+
+  // Pooling can hide one large group in which a few reviews happened to miss the theme. So the
+  // interval also stretches as far as any single group's own doubt could move the total.
+  for tally in known {
+    weight = F64(tally.size) / population
+    (own_low, own_high) = pooled([tally], F64(tally.size), rate(tally))
+    low = min(low, share - weight * (rate(tally) - own_low))
+    high = max(high, share + weight * (own_high - rate(tally)))
+  }
+
+  (low, high)
+}
+
+fn pooled(known: [Tally], population: F64, share: F64) -> (F64, F64) {
+  var leverage = 0.0, variance = 0.0
+  for tally in known {
+    weight = F64(tally.size) / population
+    noise = weight * weight * unread_fraction(tally) / F64(tally.read)
+    leverage += noise
+    variance += noise * rate(tally) * (1.0 - rate(tally))
+  }
+
+  if leverage == 0.0 { return (share, share) }
+
+  // The weights alone give one effective size (Kish's), and the variance that was seen gives
+  // another. The second is smaller if the theme lies mostly in thinly read groups.
+  by_weights = 1.0 / leverage
+  by_variance = if variance > 0.0 { share * (1.0 - share) / variance } else { by_weights }
+  size = min(by_weights, by_variance)
+  (wilson_low(share, size), 1.0 - wilson_low(1.0 - share, size))
+}
+
+fn rate(tally: Tally) -> F64 { F64(tally.hits) / F64(tally.read) }
+
+// This is the finite population correction, which is zero for a group that has been read in full.
+fn unread_fraction(tally: Tally) -> F64 {
+  if tally.read == tally.size { return 0.0 }
+  F64(tally.size - tally.read) / F64(tally.size - 1)
+}
+
+fn wilson_low(share: F64, size: F64) -> F64 {
+  corrected = share - 0.5 / size
+  if corrected <= 0.0 { return 0.0 }
+
+  pull = z * z / size
+  spread = z * (corrected * (1.0 - corrected) / size + pull / (4.0 * size)).sqrt()
+  (corrected + pull / 2.0 - spread) / (1.0 + pull)
+}
