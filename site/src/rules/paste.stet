@@ -1,0 +1,167 @@
+// Reads reviews from a spreadsheet's cells, a store's CSV export, or lines typed by hand.
+import csv
+import ./groups { Review, Stars }
+
+pub table Problem | text: Str {
+  bad_stars       | "doesn't have a rating from 1 to 5"
+  bad_version     | "doesn't have a version between its rating and its text"
+  extra_cells     | "has more cells than there are headings"
+  unreadable      | "couldn't be read, and nor could anything after it"
+}
+
+pub data BadLine { key number: Int, problem: Problem }
+
+// `wordless` counts the ratings that came with no text, which leaves nothing to read.
+pub data Paste { reviews: List<Review> = [], wordless: Int = 0, bad_lines: List<BadLine> = [] }
+
+data Row { line: Int, cells: List<Text> }
+
+data Columns { count: Size, stars: Size, version: Size?, title: Size?, text: Size, are_named: Bool }
+
+const usual_columns = Columns {
+  count: 3,
+  stars: 0,
+  version: 1,
+  title: none,
+  text: 2,
+  are_named: false,
+}
+
+// The best name comes first, since Google Play has both a version's name and its code.
+const stars_names = ["stars", "star rating", "rating", "score"]
+
+const version_names = [
+  "version", "app version name", "app version", "appversion", "reviewcreatedversion",
+]
+
+const title_names = ["title", "review title"]
+const text_names = ["review text", "text", "review", "body", "content", "comment"]
+
+pub fn read_paste(pasted: Str) -> Paste {
+  separator = separator_of(pasted)
+
+  // People's own quotation marks aren't valid CSV, so if need be, take each line as it stands.
+  var (rows, stuck_at) = rows_of(pasted, separator, :allow_stray)
+  if stuck_at is not none { (rows, stuck_at) = rows_of(pasted, separator, :off) }
+
+  var paste = Paste {}
+  first = rows.first() else Row { line: 1, cells: [] }
+  columns = named_columns(first.cells) else usual_columns
+  for row in rows[if columns.are_named { 1 } else { 0 }..] {
+    review = review_in(row.cells, columns, separator) catch problem {
+      paste.bad_lines.push(BadLine { number: row.line, problem })
+      continue
+    }
+
+    if review.text.is_empty() { paste.wordless += 1 } else { paste.reviews.push(review) }
+  }
+
+  if stuck_at is some(number) {
+    paste.bad_lines.push(BadLine { number, problem: :unreadable })
+  }
+
+  paste
+}
+
+// The first cell is a rating or a heading, so the first separator can't be part of a review.
+fn separator_of(pasted: Str) -> csv.Separator {
+  for byte in pasted.bytes {
+    match byte {
+      '\t' => return '\t'
+      ',' => return ','
+      ';' => return ';'
+      '|' => return '|'
+      else => {}
+    }
+  }
+
+  ','
+}
+
+// Returns the rows that aren't blank, and the line at which reading had to stop, if it did.
+fn rows_of(pasted: Str, separator: csv.Separator, quotes: csv.QuoteMode) -> (List<Row>, Int?) {
+  repaired = csv.repair(pasted, separator, csv.Leniency { quotes })
+  var reader = csv.reader(repaired, separator), rows = List<Row>()
+  loop {
+    has_row = reader.next() catch error { return (rows, error.line) }
+    if not has_row { return (rows, none) }
+    if reader.row.all(cell => cell.is_blank()) { continue }
+    rows.push(Row { line: reader.line, cells: reader.row })
+  }
+}
+
+fn named_columns(cells: [Text]) -> Columns? {
+  headings = cells.map(cell => cell.trim().lower_ascii().replace("_", " "))
+  Columns {
+    count: cells.size,
+    stars: try column_named(stars_names, headings),
+    version: column_named(version_names, headings),
+    title: column_named(title_names, headings),
+    text: try column_named(text_names, headings),
+    are_named: true,
+  }
+}
+
+fn column_named(names: [Str], headings: [Text]) -> Size? {
+  names.filter_map(name => headings.find_where(heading => heading == name)).first()
+}
+
+fn review_in(cells: [Text], columns: Columns, separator: csv.Separator) -> Review fails Problem {
+  rating = cell_at(cells, columns.stars)
+  version = cell_at(cells, columns.version)
+
+  // Without headings, "1.0" is more likely to be a version in the wrong column than one star.
+  stars = stars_in(if columns.are_named { rating.strip_suffix(".0") else rating } else { rating })
+    else fail Problem.bad_stars
+  if not columns.are_named and (cells.size < 3 or not could_be_version(version)) {
+    fail Problem.bad_version
+  }
+
+  // A review in the last column may have separators of its own.
+  body: Text = if cells.size <= columns.count {
+    cell_at(cells, columns.text)
+  } else if columns.text == columns.count - 1 {
+    cells[columns.text..].join("{Char(separator)}").trim()
+  } else {
+    fail Problem.extra_cells
+  }
+
+  parts: List<Text> = [cell_at(cells, columns.title), body]
+  Review { stars, version, text: parts.filter(part => not part.is_empty()).join("\n") }
+}
+
+// A row may leave off its last cells.
+fn cell_at(cells: [Text], column: Size?) -> Text {
+  cells.get(column else return "")?.trim() else ""
+}
+
+fn could_be_version(cell: Str) -> Bool {
+  cell.is_empty() or (cell.words().list().size <= 2 and cell.bytes.any(byte => byte.is_digit()))
+}
+
+fn stars_in(cell: Str) -> Stars? {
+  plain = cell.lower_ascii().replace("☆", "").replace("\u{fe0f}", "").replace("⭐", "★")
+  if plain.replace("★", "").is_empty() { return Stars.of(plain.char_count()) }
+
+  for unit in ["stars", "star", "/5", "★", ""] {
+    if plain.strip_suffix(unit) is some(number) { return Stars.of(try number.trim().to_int()) }
+  }
+
+  none
+}
+
+// Returns the reviews that aren't among `earlier`. Each earlier one cancels just one that's the
+// same, since many players really do write only "Great game".
+pub fn without_repeats(reviews: [Review], earlier: [Review]) -> List<Review> {
+  var unmatched = Map<Review, Int>(), fresh = List<Review>()
+  for review in earlier { unmatched.get_or_insert(review, 0) += 1 }
+  for review in reviews {
+    if edit unmatched.get(review) is some(count) and count > 0 {
+      count -= 1
+    } else {
+      fresh.push(review)
+    }
+  }
+
+  fresh
+}

@@ -1,0 +1,66 @@
+fn reviews_in(pasted: Str) -> List<Text> {
+  paste = read_paste(pasted)
+  expect paste.bad_lines == []
+  paste.reviews.map(it => "{it.stars}|{it.version}|{it.text}")
+}
+
+test "typed lines keep their commas and quotation marks" {
+  expect reviews_in("5, 1.0, Fun, fast, free\n\n1,1.1,\"Free\", they said, \"no ads\"\n")
+    == ["5|1.0|Fun, fast, free", "1|1.1|\"Free\", they said, \"no ads\""]
+}
+
+test "a quotation mark that's never closed doesn't swallow the reviews after it" {
+  expect reviews_in("1,1.0,\"Bad\n5,1.0,Good") == ["1|1.0|\"Bad", "5|1.0|Good"]
+}
+
+test "a spreadsheet's cells are found by their headings, in any order" {
+  expect reviews_in(
+    "Review\tDate\tRating\tVersion\r\n\"Two\nlines, one; review\"\tMay\t4.0\t2.1\r\n"
+  ) == ["4|2.1|Two\nlines, one; review"]
+}
+
+test "Google Play's export is read, with each title above its text" {
+  headings = "App Version Code,App Version Name,Star Rating,Review Title,Review Text,Review Link"
+  paste = read_paste("{headings}\n17,1.0.2,2,Ugh,\"Crashes, a lot\",x\n17,1.0.2,5,,,x\n,,3,,Fine,x")
+  expect paste.reviews.map(it => (it.version, it.text))
+    == [("1.0.2", "Ugh\nCrashes, a lot"), ("", "Fine")]
+  expect paste.wordless == 1
+}
+
+test "a rating can be spelled in several ways" {
+  ratings = ["4", "4 Stars", "4/5", "4★", "★★★★☆", "⭐️⭐️⭐️⭐️"]
+  expect ratings.all(rating => stars_in(rating) == 4)
+  expect ["", "0", "6", "4.5", "4/10", "☆☆☆", "good"].all(rating => stars_in(rating) is none)
+}
+
+test "a line that can't be read is reported by its number, and the rest are kept" {
+  paste = read_paste("5;1.0;Good\n\n7;1.0;Wow\n1.0;5;Swapped\n4;No version; sorry\n4;Hm\n2;;Meh")
+  expect paste.reviews.map(it => it.text) == ["Good", "Meh"]
+  expect paste.bad_lines.map(it => (it.number, it.problem))
+    == [(3, :bad_stars), (4, :bad_stars), (5, :bad_version), (6, :bad_version)]
+}
+
+expect read_paste("text,stars\n3,5,stars").bad_lines
+  == [BadLine { number: 2, problem: :extra_cells }]
+
+expect read_paste(" \n") == Paste {}
+expect read_paste("stars,text") == Paste {}
+
+test "whatever a spreadsheet holds is read back" (reviews: List<Review>) {
+  var sheet = csv.Writer.for_programs('\t')
+  sheet.write_row(["Stars", "Version", "Review"])
+  for it in reviews { sheet.write_row(["{it.stars}", it.version, it.text]) }
+
+  trimmed = reviews.map(it => Review { ..it, version: it.version.trim(), text: it.text.trim() })
+  paste = read_paste(sheet.take_text())
+  expect paste.reviews == trimmed.filter(it => not it.text.is_empty())
+  expect paste.reviews.size + paste.wordless == reviews.size
+}
+
+test "no text makes the reader panic" (pasted: Text) { _ = read_paste(pasted) }
+
+test "an earlier review cancels only one repeat" {
+  great = Review { stars: 5, version: "1.0", text: "Great game" }
+  later = Review { ..great, version: "1.1" }
+  expect without_repeats([great, later, great, great], [great]) == [later, great, great]
+}
