@@ -1,4 +1,5 @@
 // The sample: which reviews have been dealt, which of those have been read, and their marks.
+import json { Json }
 import ./marks { Mark }
 
 // Where a review is: its group's position, and how far down that group's shuffled deck it lies.
@@ -22,6 +23,9 @@ pub type Sample {
     @cards[at].place.depth == count_from(@cards[..at], @cards[at].place.group)
   }
   claim every group in 0..@sizes.size { count_from(@cards, group) <= @sizes[group] }
+
+// A saved sample that breaks one of those claims is refused when it's read.
+pub Sample is Json
 
 pub fn count_from(cards: [Card], group: Int) -> Size {
   cards.count(card => card.place.group == group)

@@ -84,3 +84,29 @@ pub fn Study.remove_mark(edit self, source: Source, mark: Mark) {
 
   @set_marks(source, @marks_from(source).filter(other => other != mark))
 }
+
+// A study is saved in two parts, so that a new mark doesn't rewrite thousands of reviews.
+pub data Decks { grouping: Grouping, groups: List<Group> }
+pub data Work { sample: Sample, clippings: Map<Place, List<Mark>> }
+
+pub fn Study.decks(self) -> Decks { Decks { grouping: @grouping, groups: @groups } }
+
+pub fn Study.work(self) -> Work { Work { sample: @sample, clippings: @clippings } }
+
+// Returns none if the work was done on other reviews.
+pub fn Study.restore(decks: Decks, work: Work) -> Study? {
+  claim if result is some(study) { study.decks() == decks and study.work() == work }
+
+  sizes = decks.groups.map(group => group.deck.size)
+  if work.sample.sizes != sizes { return none }
+  for place, _ in work.clippings {
+    if place.depth >= try sizes.get(place.group) { return none }
+  }
+
+  Study {
+    grouping: decks.grouping,
+    groups: decks.groups,
+    sample: work.sample,
+    clippings: work.clippings,
+  }
+}

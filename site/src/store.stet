@@ -1,0 +1,49 @@
+// The study that's open. Every change to it goes through here, and is saved in the browser.
+import json { Json }
+import storage
+import ./rules/groups { Grouping, Review }
+import ./rules/study { Decks, Study, Work }
+
+type Part = decks(Decks) | work(Work)
+Part is Json
+
+live shelf = storage.records<Part>("study", on.outside_change: load())
+
+// It has no groups until some reviews have been pasted.
+pub var study = Study(:version_and_stars)
+pub var is_loading = true
+pub var was_unreadable = false
+
+task load_at_start {
+  await until not @shelf.is_loading
+  load()
+  @is_loading = false
+}
+
+fn load() {
+  saved = saved_study()
+  @was_unreadable = saved is none and (@shelf.all.size > 0 or @shelf.unreadable.size > 0)
+  @study = saved else Study(:version_and_stars)
+}
+
+fn saved_study() -> Study? {
+  some(:decks(decks)) = @shelf.all.get("decks") else return none
+  some(:work(work)) = @shelf.all.get("work") else return none
+  Study.restore(decks, work)
+}
+
+fn save_work() { @shelf.set("work", :work(@study.work())) }
+
+fn save_all() {
+  @shelf.set("decks", :decks(@study.decks()))
+  save_work()
+  @was_unreadable = false
+}
+
+// `grouping` only matters for a study's first batch.
+pub fn add_batch(reviews: [Review], grouping: Grouping, cards: Size) {
+  if @study.groups.is_empty() { @study = Study(grouping) }
+  @study.add_batch(reviews, Random.below(1 << 53))
+  @study.deal(cards)
+  save_all()
+}

@@ -1,0 +1,133 @@
+// The form that takes a batch of reviews, and says what it makes of them before they're dealt.
+import browser
+import icons { Icon }
+import uploads
+import ../rules/groups { Grouping, label_of }
+import ../rules/paste { Paste, read_paste }
+import ../store
+
+const sample_sizes: List<Size> = [30, 60, 100, 200]
+const bad_lines_shown = 4
+
+const placeholder = """
+  5, 1.0.0, Gorgeous art, and the music is lovely
+  1, 1.0.0, Crashes every time I open the map
+  3, 1.0.1, Fun puzzles but far too many ads
+  """
+
+pub view PasteForm() {
+  var pasted = ""
+  var grouping = Grouping.version_and_stars
+  var cards: Size = 60
+  var file_problem = ""
+
+  live paste = read_paste(@pasted)
+  live reviews = @paste.reviews
+  live group_count = Set.of(@reviews.map(review => label_of(review, @grouping, 1))).size
+
+  action open_file(file: File) {
+    restart if running
+
+    if await text_of(file) is some(text) {
+      (@pasted, @file_problem) = (text, "")
+    } else {
+      @file_problem = "That file isn't text. Save it as CSV, and try again."
+    }
+  }
+
+  fn submit() {
+    if @reviews.is_empty() { return }
+    store.add_batch(@reviews, @grouping, @cards)
+    @pasted = ""
+  }
+
+  <form class="stack" on.submit={submit()}>
+    <uploads.DropZone on.files={if value.first() is some(file) { open_file(file) }}>
+      <label>
+        "Reviews"
+        <textarea
+          value={edit @pasted}
+          placeholder={placeholder}
+          spellcheck="false"
+          wrap="off"
+        ></textarea>
+      </label>
+    </uploads.DropZone>
+    <div class="source">
+      <small class="muted">
+        "One to a line, as stars, version and text. Or paste spreadsheet columns with their headings."
+      </small>
+      <uploads.FileButton
+        class="small"
+        accept=".csv,.tsv,.txt"
+        multiple={false}
+        on.files={if value.first() is some(file) { open_file(file) }}
+      >
+        <Icon name={icons.file_up}/>"Open a CSV"
+      </uploads.FileButton>
+    </div>
+    if not @file_problem.is_empty() { <p class="alert danger" role="alert">{@file_problem}</p> }
+    <LeftOut paste={@paste}/>
+    <div class="choices">
+      <label>
+        "Group by"
+        <select value={edit @grouping}>
+          <option value="version_and_stars">"Version and stars"</option>
+          <option value="stars_only">"Stars only"</option>
+        </select>
+      </label>
+      <label>
+        "Sample"
+        <select value={edit @cards}>
+          for size in sample_sizes { <option value="{size}">"{size} reviews"</option> }
+        </select>
+      </label>
+    </div>
+    if @group_count > @cards {
+      <p class="alert warning">
+        "There are more groups than reviews in the sample, so the smallest will stay unknown until you deal more."
+      </p>
+    }
+    <footer>
+      <p class="summary" role="status">
+        if not @reviews.is_empty() {
+          "{@reviews.size.with_noun("review", "reviews")} in {@group_count.with_noun("group", "groups")}"
+        } else if not @pasted.is_blank() {
+          "No reviews to deal"
+        }
+      </p>
+      <button class="primary" disabled={@reviews.is_empty()}>
+        <Icon name={icons.shuffle}/>"Shuffle and deal"
+      </button>
+    </footer>
+  </form>
+}
+
+view LeftOut(paste: Paste) {
+  if paste.wordless > 0 or not paste.bad_lines.is_empty() {
+    <div class="alert warning left-out">
+      <div>
+        <strong>"These will be left out"</strong>
+        <ul>
+          if paste.wordless > 0 {
+            <li>"{paste.wordless.with_noun("rating", "ratings")} with no text"</li>
+          }
+          for line in paste.bad_lines[..min(bad_lines_shown, paste.bad_lines.size)] {
+            <li>"Line {line.number} {line.problem.text}"</li>
+          }
+          more = paste.bad_lines.size - bad_lines_shown
+          if more > 0 {
+            <li>"{more.with_noun("more line", "more lines")} that can't be read"</li>
+          }
+        </ul>
+      </div>
+    </div>
+  }
+}
+
+// Google Play's exports are in UTF-16, which they mark with their first two bytes.
+fn text_of(file: File) -> Text? {
+  bytes = try await Files.read_bytes(file)
+  if bytes.starts_with([0xff, 0xfe]) { return TextDecoder("utf-16le").decode(bytes) }
+  await Files.read_text(file)
+}

@@ -1,0 +1,41 @@
+// The first screen, which shows the idea and takes the first batch of reviews.
+import ../store
+import ./paste_form { PasteForm }
+
+pub view Welcome() {
+  <main class="welcome">
+    <section class="pitch">
+      <h1>"Read sixty reviews." <br/> <em>"Hear from thousands."</em></h1>
+      <p class="lead">
+        "Launch week brings more reviews than anyone can read, and the loudest aren't typical. "
+        "Mark up a fair sample, and see how common each complaint really is."
+      </p>
+      <figure class="card" aria-label="A review with two highlights">
+        <span class="stars">"★★★" <span class="unlit">"★★"</span></span>
+        <blockquote>
+          "The "
+          <mark class="feature">"art"</mark>
+          " is "
+          <mark class="praise">"just gorgeous"</mark>
+          ", but it " <mark class="feature">"crashes"</mark> " "
+          <mark class="complaint">"every single time"</mark> " I open the map."
+        </blockquote>
+      </figure>
+      <ol>
+        <li><b>"Paste"</b> "The reviews are grouped by version and stars, and shuffled."</li>
+        <li><b>"Highlight"</b> "Mark the feature, and the words that judge it."</li>
+        <li><b>"Report"</b> "Get each share with its uncertainty, and quotes to match."</li>
+      </ol>
+    </section>
+    <section class="card stack start">
+      <h2>"Start with your reviews"</h2>
+      if store.was_unreadable {
+        <p class="alert danger" role="alert">
+          "The study saved in this browser couldn't be read. Starting another will replace it."
+        </p>
+      }
+      <PasteForm/>
+      <small class="muted">"Your reviews stay in this browser. Nothing is sent anywhere."</small>
+    </section>
+  </main>
+}
