@@ -74,3 +74,6 @@ mark {
   color: inherit;
   box-decoration-break: clone;
 }
+
+.screen { display: grid; grid-template-columns: minmax(0, 1fr); gap: 1.25rem; }
+.screen hgroup { margin: 0; }

@@ -1,5 +1,7 @@
 import icons { Icon }
+import widgets/tooltips
 import ./store
+import ./views/groups_screen { GroupsScreen }
 import ./views/welcome { Welcome }
 
 view Page() {
@@ -12,7 +14,8 @@ view Page() {
     } else if store.study.groups.is_empty() {
       <Welcome/>
     } else {
-      <main><h1>"{store.study.sample.cards.size} dealt from {store.study.size()}"</h1></main>
+      <main><GroupsScreen/></main>
     }
+    <tooltips.Tooltips/>
   </div>
 }

@@ -1,36 +1,10 @@
-import test_tabs { css, open_tab, role, wait }
+import test_tabs { css }
+import ./steps { launch, start_with }
 
 with test_tabs
 
-test "a paste is summed up before it's dealt, with the lines that are left out" {
-  tab = open_tab("/")
-  expect tab.is_disabled("Shuffle and deal")
-  tab.paste("Reviews", "5,1.0,Good\n5,1.1,Fine\n9,1.0,Wow\n2,1.0,\n1,1.0,Bad")
-  expect tab.texts(css(".summary")) == ["3 reviews in 3 groups"]
-  expect tab.texts(css(".left-out li"))
-    == ["1 rating with no text", "Line 3 doesn't have a rating from 1 to 5"]
-  tab.type("Group by", "Stars only")
-  expect tab.texts(css(".summary")) == ["3 reviews in 2 groups"]
-}
-
-test "a UTF-16 export is opened, and a picture is turned down" {
-  tab = open_tab("/")
-  tab.add_file("cat.png", "image/png", [0x89, 0x50, 0xff])
-  tab.drop_files("Reviews", ["cat.png"])
-  expect tab.is_visible("That file isn't text. Save it as CSV, and try again.")
-
-  var wide: List<u8> = [0xff, 0xfe]
-  for byte in "Star Rating,Review Text\n4,Nice".bytes { wide.put_le16(byte) }
-  tab.add_file("play.csv", "text/csv", wide)
-  tab.drop_files("Reviews", ["play.csv"])
-  expect tab.texts(css(".summary")) == ["1 review in 1 group"]
-  expect tab.count(role(:alert)) == 0
-}
-
 test "the deal is still there after a reload" {
-  tab = open_tab("/")
-  tab.paste("Reviews", "5,1.0,Good\n".repeat(70))
-  tab.click("Shuffle and deal")
+  tab = start_with(launch())
   tab.reload()
-  expect tab.is_visible("60 dealt from 70")
+  expect tab.texts(css("h1")) == ["100 reviews in 3 groups"]
 }

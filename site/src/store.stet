@@ -47,3 +47,8 @@ pub fn add_batch(reviews: [Review], grouping: Grouping, cards: Size) {
   @study.deal(cards)
   save_all()
 }
+
+pub fn deal_from(group: Size, count: Size) {
+  @study.deal_from(group, count)
+  save_work()
+}

@@ -1,0 +1,18 @@
+// Steps that the page's tests share.
+import test_tabs { BrowserTab, open_tab }
+
+// A group's reviews all say the same, so a test knows what will be dealt whatever the shuffle.
+pub fn launch() -> Text {
+  "5,1.0,Lovely art and great music.\n".repeat(60)
+    + "1,1.0,The art is lovely, but it crashes all the time. Crashes ruin it!\n".repeat(30)
+    + "3,1.1,Far too many ads.\n".repeat(10)
+}
+
+// Opens the page, and deals a sample of up to 30.
+pub fn start_with(pasted: Str) -> BrowserTab {
+  tab = open_tab("/")
+  tab.paste("Reviews", pasted)
+  tab.type("Sample", "30 reviews")
+  tab.click("Shuffle and deal")
+  tab
+}
