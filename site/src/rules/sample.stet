@@ -19,9 +19,11 @@ pub type Sample {
     card.place.group < @sizes.size and card.place.depth < @sizes[card.place.group]
   }
   // Each group is dealt from the top of its deck, with no review passed over or dealt twice.
+  // allow(slow-guard): a sample is no larger than one person can read.
   claim every at in 0..@cards.size {
     @cards[at].place.depth == count_from(@cards[..at], @cards[at].place.group)
   }
+  // allow(slow-guard): the same goes here.
   claim every group in 0..@sizes.size { count_from(@cards, group) <= @sizes[group] }
 
 // A saved sample that breaks one of those claims is refused when it's read.
