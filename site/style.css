@@ -9,8 +9,9 @@
   --paper: light-dark(#f8f5ef, #171513);
   --star: light-dark(#b97700, #f0b43c);
 
-  /* These are the three highlighters, and the solid colors that go with two of them. */
+  /* These are the highlighters. A judgment is violet until it's called praise or a complaint. */
   --feature-soft: light-dark(#ffe98c, #5d4d10);
+  --judgment-soft: light-dark(#ded5ff, #43358a);
   --complaint-soft: light-dark(#ffd2c7, #6b2a1e);
   --praise-soft: light-dark(#b9ecdd, #124f44);
   --complaint: light-dark(#c43d20, #ff8f73);
@@ -43,6 +44,10 @@ main {
   border-bottom: 1px solid var(--border);
   background: var(--card);
 }
+
+.top [role="tablist"] { align-self: stretch; margin: 0; border: 0; box-shadow: none; }
+.top [role="tab"] { height: auto; min-height: 2.75rem; }
+[role="tabpanel"] { margin: 0; padding: 0; }
 
 .brand {
   display: flex;

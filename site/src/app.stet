@@ -1,21 +1,44 @@
 import icons { Icon }
+import widgets/tabs
 import widgets/tooltips
+import ./screens { Screen }
 import ./store
 import ./views/groups_screen { GroupsScreen }
+import ./views/read_screen { ReadScreen }
 import ./views/welcome { Welcome }
+
+live has_study = not store.study.groups.is_empty()
 
 view Page() {
   <div class="app">
     <header class="top">
       <span class="brand"><Icon name={icons.highlighter}/>"Launch Review Sampler"</span>
+      if @has_study {
+        <tabs.Tabs
+          id="screens"
+          aria-label="Screens"
+          items={Screen.all}
+          selected={screens.current}
+          on.select={screens.show(value)}
+        >
+          view label(screen) { {screen.label} }
+        </tabs.Tabs>
+      }
     </header>
     if store.is_loading {
       <main aria-busy="true"></main>
-    } else if store.study.groups.is_empty() {
-      <Welcome/>
+    } else if @has_study {
+      <main><tabs.Panel id="screens"><CurrentScreen/></tabs.Panel></main>
     } else {
-      <main><GroupsScreen/></main>
+      <Welcome/>
     }
     <tooltips.Tooltips/>
   </div>
+}
+
+view CurrentScreen() {
+  match screens.current {
+    :reading => <ReadScreen/>
+    :groups => <GroupsScreen/>
+  }
 }

@@ -1,5 +1,5 @@
 // Steps that the page's tests share.
-import test_tabs { BrowserTab, open_tab }
+import test_tabs { BrowserTab, css, open_tab }
 
 // A group's reviews all say the same, so a test knows what will be dealt whatever the shuffle.
 pub fn launch() -> Text {
@@ -15,4 +15,13 @@ pub fn start_with(pasted: Str) -> BrowserTab {
   tab.type("Sample", "30 reviews")
   tab.click("Shuffle and deal")
   tab
+}
+
+pub fn word(text: Str) -> Text { css(".word", text: text) }
+
+// Clicks the feature and the judgment, and then the verdict's button.
+pub fn mark(tab: BrowserTab, feature: Str, judgment: Str, verdict: Str) {
+  tab.click(word(feature))
+  tab.click(word(judgment))
+  tab.click(verdict)
 }

@@ -1,8 +1,10 @@
 // The study that's open. Every change to it goes through here, and is saved in the browser.
 import json { Json }
 import storage
+import ./drafts
 import ./rules/groups { Grouping, Review }
-import ./rules/study { Decks, Study, Work }
+import ./rules/marks { Mark }
+import ./rules/study { Decks, Source, Study, Work }
 
 type Part = decks(Decks) | work(Work)
 Part is Json
@@ -24,6 +26,7 @@ fn load() {
   saved = saved_study()
   @was_unreadable = saved is none and (@shelf.all.size > 0 or @shelf.unreadable.size > 0)
   @study = saved else Study(:version_and_stars)
+  drafts.discard_all()
 }
 
 fn saved_study() -> Study? {
@@ -50,5 +53,25 @@ pub fn add_batch(reviews: [Review], grouping: Grouping, cards: Size) {
 
 pub fn deal_from(group: Size, count: Size) {
   @study.deal_from(group, count)
+  save_work()
+}
+
+pub fn deal(count: Size) {
+  @study.deal(count)
+  save_work()
+}
+
+pub fn finish(card: Size) {
+  @study.finish(card)
+  save_work()
+}
+
+pub fn add_mark(source: Source, mark: Mark) {
+  @study.add_mark(source, mark)
+  save_work()
+}
+
+pub fn remove_mark(source: Source, mark: Mark) {
+  @study.remove_mark(source, mark)
   save_work()
 }

@@ -43,3 +43,10 @@ pub fn Draft.tap(edit self, word: Span) {
     else => word
   })
 }
+
+// Returns what the draft would be if a drag ended here.
+pub fn Draft.previewing(self, span: Span) -> Draft {
+  var after = copy self
+  after.sweep(span)
+  after
+}

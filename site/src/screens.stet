@@ -1,0 +1,10 @@
+// Which of a study's screens is showing.
+
+pub table Screen | label: Str {
+  reading        | "Read"
+  groups         | "Groups"
+}
+
+pub var current = Screen.reading
+
+pub fn show(screen: Screen) { @current = screen }

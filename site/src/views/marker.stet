@@ -1,0 +1,132 @@
+// One review, with the tools to mark it. It's the same for a card of the sample and a search
+// result.
+import icons { Icon }
+import text_search
+import widgets/combobox
+import ../drafts
+import ../rules/draft { Pen }
+import ../rules/marks { Mark, Theme, Verdict }
+import ../rules/names { version_name }
+import ../rules/study { Source }
+import ../rules/topics { suggest_topic, topic_named }
+import ../rules/words { words_at }
+import ../store
+import ./passage { Passage }
+import ./tags { Rating, ThemeTag, VerdictIcon }
+
+live filings = topics.filings(store.study)
+live known_topics = topics.topics_in(@filings)
+
+fn text_of(source: Source) -> Text { store.study.review_at(store.study.place_of(source)).text }
+
+fn highlighted(source: Source, pen: Pen) -> Text {
+  words_at(text_of(source), drafts.of(source).span_of(pen) else return "")
+}
+
+fn topic_text(source: Source) -> Text {
+  drafts.of(source).topic else suggest_topic(highlighted(source, :feature), @filings)
+}
+
+// Returns none while the draft lacks a highlight or a topic.
+fn finished_mark(source: Source, verdict: Verdict) -> Mark? {
+  draft = drafts.of(source)
+  topic = topic_named(topic_text(source), @known_topics)
+  if topic.is_empty() { return none }
+  Mark { theme: Theme { topic, verdict }, feature: try draft.feature, judgment: try draft.judgment }
+}
+
+pub fn judge(source: Source, verdict: Verdict) {
+  store.add_mark(source, finished_mark(source, verdict) else return)
+  drafts.discard(source)
+}
+
+pub view Marker(source: Source) {
+  live review = store.study.review_at(store.study.place_of(source))
+  live marks = store.study.marks_from(source)
+
+  <div class="marker">
+    <p class="about">
+      <Rating stars={@review.stars}/> <span class="badge">{version_name(@review.version)}</span>
+    </p>
+    <Passage
+      text={@review.text}
+      marks={@marks}
+      draft={drafts.of(source)}
+      on.tap={drafts.change(source, draft => draft.tap(value))}
+      on.sweep={drafts.change(source, draft => draft.sweep(value))}
+    />
+    <Tools source={source}/>
+    <ul class="marks" aria-label="Marks" tabindex="-1">
+      for at, mark in @marks key at {
+        words = words_at(@review.text, mark.judgment)
+        <li>
+          <ThemeTag theme={mark.theme}/>
+          <q>{words}</q>
+          <button
+            class="ghost icon small"
+            aria-label="Remove {mark.theme.topic}: {words}"
+            on.click={if event.click_count < 2 { store.remove_mark(source, mark) }}
+          >
+            <Icon name={icons.x}/>
+          </button>
+        </li>
+      }
+    </ul>
+  </div>
+}
+
+view Tools(source: Source) {
+  live draft = drafts.of(source)
+  live is_ready = finished_mark(source, :praise) is not none
+  live offered = @known_topics.filter(topic => text_search.contains(topic, @draft.topic else ""))
+
+  <div class="tools">
+    for pen in Pen.all {
+      words = highlighted(source, pen)
+      <button
+        class="plain pen pen-{pen.name}"
+        aria-label="{pen.label} pen"
+        aria-pressed={@draft.pen == pen}
+        on.click={drafts.change(source, it => it.pen = pen)}
+      >
+        <small>{pen.label}</small>
+        <span class.muted={words.is_empty()}>
+          "{if words.is_empty() { prompt(pen) } else { words }}"
+        </span>
+      </button>
+    }
+    <div class="topic">
+      <label for="topic">"Topic"</label>
+      <combobox.Combobox
+        id="topic"
+        placeholder="Such as Crashes"
+        text={topic_text(source)}
+        options={@offered}
+        no_options=""
+        on.input={drafts.change(source, it => it.topic = copy value)}
+        on.pick={drafts.change(source, it => it.topic = copy value)}
+      >
+        view row(topic) { {topic} }
+      </combobox.Combobox>
+    </div>
+    <div class="verdicts">
+      for verdict in [Verdict.praise, Verdict.complaint] {
+        <button
+          class="verdict {verdict.name}"
+          disabled={not @is_ready}
+          on.click={judge(source, verdict)}
+        >
+          <VerdictIcon verdict={verdict}/>{verdict.label}
+        </button>
+      }
+      <button class="ghost" disabled={not @draft.is_begun()} on.click={drafts.discard(source)}>
+        "Clear"
+      </button>
+    </div>
+  </div>
+}
+
+table prompt(pen: Pen) -> Str {
+  :feature  => "Highlight what it's about"
+  :judgment => "Highlight the words that judge it"
+}

@@ -1,0 +1,118 @@
+// The desk where the sample is read, a card at a time.
+import icons { Icon }
+import ../drafts
+import ../rules/figures
+import ../store
+import ./marker { Marker }
+import ./mosaic { ProgressMosaic }
+
+const extra_cards = 20
+
+// This is set while the reader is looking back at a card that she has finished.
+var revisited: Size? = none
+
+live read_count = store.study.sample.read_count
+live dealt_count = store.study.sample.cards.size
+
+// This is one past the last card once they've all been read.
+live card = min(@revisited else @read_count, @read_count)
+live is_half_marked = drafts.of(:dealt(@card)).is_begun()
+
+fn go_back() {
+  if @card > 0 and not @is_half_marked { @revisited = @card - 1 }
+}
+
+fn go_on() {
+  if @is_half_marked { return }
+  if @card == @read_count {
+    store.finish(@card)
+  } else if @card + 1 < @read_count {
+    @revisited = @card + 1
+    return
+  }
+
+  @revisited = none
+}
+
+pub view ReadScreen() {
+  <div class="desk">
+    <div class="screen">
+      <header>
+        <h1>
+          if @card < @dealt_count { "Review {@card + 1} of {@dealt_count}" } else { "Sample read" }
+        </h1>
+        <progress
+          aria-label="Reviews read"
+          value={@read_count}
+          max={max(1, @dealt_count)}
+        ></progress>
+      </header>
+      <section class="card current" class.has-more={@card + 1 < @dealt_count}>
+        if @card < @dealt_count {
+          <Marker key={@card} source={:dealt(@card)}/>
+        } else {
+          <Finished/>
+        }
+      </section>
+      <Moves/>
+    </div>
+    <aside class="screen">
+      <section class="card stack">
+        <h2>"{@read_count.with_commas()} of {figures.reviews(store.study.size())} read"</h2>
+        <ProgressMosaic style.--mosaic-height="9rem"/>
+      </section>
+    </aside>
+  </div>
+}
+
+view Moves() {
+  live is_blank = @card == @read_count
+    and @card < @dealt_count
+    and store.study.marks_from(:dealt(@card)).is_empty()
+
+  <footer>
+    <button disabled={@card == 0 or @is_half_marked} on.click={go_back()}>
+      <Icon name={icons.arrow_left}/>"Back"
+    </button>
+    if @card < @dealt_count {
+      <small class="muted" role="status">
+        if @is_half_marked {
+          "Finish this mark with Praise or Complaint, or clear it."
+        } else if @card < @read_count {
+          "This one is already counted. Changes count at once."
+        } else {
+          "Click words or drag across them. Mark every opinion."
+        }
+      </small>
+      // The second click of a double click would count a review that nobody had seen.
+      <button
+        class="primary"
+        disabled={@is_half_marked}
+        on.click={if event.click_count < 2 { go_on() }}
+      >
+        if @is_blank { "Nothing to mark" } else { "Next" }
+        <Icon name={icons.arrow_right}/>
+      </button>
+    }
+  </footer>
+}
+
+view Finished() {
+  live more = min(extra_cards, store.study.size() - @dealt_count)
+
+  <div class="finished">
+    <Icon name={icons.circle_check_big}/>
+    if @more > 0 {
+      <h2>"You've read all that was dealt"</h2>
+      <p class="muted">"Reading more narrows every range. Four times as many roughly halves it."</p>
+    } else {
+      <h2>"You've read every review"</h2>
+      <p class="muted">"So the shares are exact counts, and not estimates."</p>
+    }
+    <div class="row">
+      if @more > 0 {
+        <button on.click={store.deal(extra_cards)}>"Deal {@more} more"</button>
+      }
+    </div>
+  </div>
+}
