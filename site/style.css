@@ -64,6 +64,14 @@ main {
   color: #2b2200;
 }
 
+.example-notice {
+  margin: 0;
+  padding: 0.4rem 1rem;
+  background: var(--selected);
+  font-size: 0.8125rem;
+  text-align: center;
+}
+
 .stars { color: var(--star); letter-spacing: 0.08em; white-space: nowrap; }
 .stars .unlit { color: var(--border); }
 

@@ -25,6 +25,7 @@ view Page() {
         </tabs.Tabs>
       }
     </header>
+    if store.is_example { <ExampleNotice/> }
     if store.is_loading {
       <main aria-busy="true"></main>
     } else if @has_study {
@@ -41,4 +42,16 @@ view CurrentScreen() {
     :reading => <ReadScreen/>
     :groups => <GroupsScreen/>
   }
+}
+
+view ExampleNotice() {
+  <p class="example-notice">
+    "This is an example. Lanternfall and its reviews are made up. "
+    <button class="link" on.click={start_over()}>"Use my own reviews"</button>
+  </p>
+}
+
+fn start_over() {
+  store.erase()
+  screens.show(:reading)
 }

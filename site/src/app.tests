@@ -1,4 +1,4 @@
-import test_tabs { css }
+import test_tabs { css, open_tab }
 import ./steps { launch, mark, start_with }
 
 with test_tabs
@@ -10,4 +10,14 @@ test "the reader's place and marks are still there after a reload" {
   tab.reload()
   expect tab.texts(css("h1")) == ["Review 2 of 30"]
   expect tab.texts(css(".marks q")) == ["lovely"]
+}
+
+test "the example says that it's made up, and leaves nothing behind" {
+  tab = open_tab("/")
+  tab.click("Try an example launch")
+  tab.reload()
+  expect tab.is_visible("90 of 4,840 reviews read") and tab.count(css(".example-notice")) == 1
+  tab.click("Use my own reviews")
+  tab.reload()
+  expect tab.is_visible("Start with your reviews") and tab.count(css(".example-notice")) == 0
 }

@@ -2,17 +2,19 @@
 import json { Json }
 import storage
 import ./drafts
+import ./example/launch { example_study }
 import ./rules/groups { Grouping, Review }
 import ./rules/marks { Mark }
 import ./rules/study { Decks, Source, Study, Work }
 
-type Part = decks(Decks) | work(Work)
+type Part = decks(Decks) | work(Work) | example_flag
 Part is Json
 
 live shelf = storage.records<Part>("study", on.outside_change: load())
 
 // It has no groups until some reviews have been pasted.
 pub var study = Study(:version_and_stars)
+pub var is_example = false
 pub var is_loading = true
 pub var was_unreadable = false
 
@@ -26,6 +28,7 @@ fn load() {
   saved = saved_study()
   @was_unreadable = saved is none and (@shelf.all.size > 0 or @shelf.unreadable.size > 0)
   @study = saved else Study(:version_and_stars)
+  @is_example = @shelf.all.has("example")
   drafts.discard_all()
 }
 
@@ -41,6 +44,17 @@ fn save_all() {
   @shelf.set("decks", :decks(@study.decks()))
   save_work()
   @was_unreadable = false
+}
+
+pub fn open_example() {
+  (@study, @is_example) = (example_study(), true)
+  @shelf.set("example", :example_flag)
+  save_all()
+}
+
+pub fn erase() {
+  for name in ["decks", "work", "example"] { @shelf.remove(name) }
+  load()
 }
 
 // `grouping` only matters for a study's first batch.

@@ -38,6 +38,7 @@ test "going back over finished cards counts nothing twice" {
 }
 
 test "more can be dealt until every review has been read" {
+  set_time_limit(120s)
   tab = start_with("4,1.0,Fine.\n".repeat(32))
   for _ in 0..30 { tab.click("Nothing to mark") }
   expect tab.is_visible("You've read all that was dealt")

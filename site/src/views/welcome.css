@@ -13,6 +13,8 @@ h1 em { color: var(--primary-text); }
 
 .lead { margin: 0; font-size: 1.125rem; color: var(--muted-foreground); }
 
+.try { height: 2.75rem; padding-inline: 1.1rem; font-size: 1rem; }
+
 figure {
   margin: 0.5rem 0.75rem 0.75rem 0;
   padding: 1.25rem 1.5rem;

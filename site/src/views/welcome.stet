@@ -1,4 +1,5 @@
 // The first screen, which shows the idea and takes the first batch of reviews.
+import icons { Icon }
 import ../store
 import ./paste_form { PasteForm }
 
@@ -10,6 +11,12 @@ pub view Welcome() {
         "Launch week brings more reviews than anyone can read, and the loudest aren't typical. "
         "Mark up a fair sample, and see how common each complaint really is."
       </p>
+      <div class="row">
+        <button class="primary try" on.click={store.open_example()}>
+          <Icon name={icons.gamepad_2}/>"Try an example launch"
+        </button>
+        <small class="muted">"A made-up game, with its sample partly read"</small>
+      </div>
       <figure class="card" aria-label="A review with two highlights">
         <span class="stars">"★★★" <span class="unlit">"★★"</span></span>
         <blockquote>
