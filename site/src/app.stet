@@ -3,6 +3,7 @@ import widgets/tabs
 import widgets/tooltips
 import ./screens { Screen }
 import ./store
+import ./views/estimates_screen { EstimatesScreen }
 import ./views/groups_screen { GroupsScreen }
 import ./views/read_screen { ReadScreen }
 import ./views/welcome { Welcome }
@@ -40,6 +41,7 @@ view Page() {
 view CurrentScreen() {
   match screens.current {
     :reading => <ReadScreen/>
+    :estimates => <EstimatesScreen/>
     :groups => <GroupsScreen/>
   }
 }

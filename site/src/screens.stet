@@ -2,6 +2,7 @@
 
 pub table Screen | label: Str {
   reading        | "Read"
+  estimates      | "Estimates"
   groups         | "Groups"
 }
 

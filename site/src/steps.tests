@@ -25,3 +25,13 @@ pub fn mark(tab: BrowserTab, feature: Str, judgment: Str, verdict: Str) {
   tab.click(word(judgment))
   tab.click(verdict)
 }
+
+// Reads the first two cards of `launch`, which leaves the group of ten unknown.
+pub fn read_two(tab: BrowserTab) {
+  mark(tab, "art", "Lovely", "Praise")
+  tab.click("Next")
+  mark(tab, "art", "lovely", "Praise")
+  mark(tab, "crashes", "time", "Complaint")
+  mark(tab, "Crashes", "ruin", "Complaint")
+  tab.click("Next")
+}

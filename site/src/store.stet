@@ -3,6 +3,7 @@ import json { Json }
 import storage
 import ./drafts
 import ./example/launch { example_study }
+import ./rules/findings { findings_of }
 import ./rules/groups { Grouping, Review }
 import ./rules/marks { Mark }
 import ./rules/study { Decks, Source, Study, Work }
@@ -15,6 +16,7 @@ live shelf = storage.records<Part>("study", on.outside_change: load())
 // It has no groups until some reviews have been pasted.
 pub var study = Study(:version_and_stars)
 pub var is_example = false
+pub live findings = findings_of(@study.sample)
 pub var is_loading = true
 pub var was_unreadable = false
 

@@ -1,5 +1,6 @@
 // How much of each group has been dealt and read.
 import fields
+import ./figures
 import ./names { group_name, in_order }
 import ./sample { count_from }
 import ./study { Study }
@@ -20,4 +21,13 @@ pub fn coverage_of(study: Study, group: Size) -> Coverage {
 // The groups are in the order in which they're shown.
 pub fn coverage(study: Study) -> List<Coverage> {
   in_order(study.groups).map(group => coverage_of(study, group))
+}
+
+pub fn unknown_groups(study: Study) -> List<Coverage> { coverage(study).filter(it => it.read == 0) }
+
+// Says how much is unknown, in the same words on the page and in a report.
+pub fn describe_unknown(unknown: [Coverage], population: Int) -> Text {
+  size = unknown.sum(it => it.size)
+  groups = unknown.size.with_noun("group", "groups")
+  "Nothing has been read in {groups} with {figures.reviews(size)} ({figures.percent(size, population)} of all)."
 }

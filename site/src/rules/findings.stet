@@ -37,7 +37,7 @@ pub fn finding(sample: Sample, theme: Theme) -> Finding? {
 }
 
 // Returns a finding for each theme in the cards that have been read, the most common first.
-pub fn findings(sample: Sample) -> List<Finding> {
+pub fn findings_of(sample: Sample) -> List<Finding> {
   var themes = Set<Theme>()
   for card in sample.read_cards() {
     for mark in card.marks { themes.add(mark.theme) }
@@ -47,4 +47,9 @@ pub fn findings(sample: Sample) -> List<Finding> {
   for theme in themes { found.push(finding(sample, theme) else continue) }
   found.sort_by(it => (-it.overall.likely, it.theme.topic[..]))
   found
+}
+
+// Returns the estimate for just some of the groups, or none if they're all unknown.
+pub fn Finding.among(self, groups: [Size]) -> Estimate? {
+  estimate(groups.map(group => @tallies[group]))
 }

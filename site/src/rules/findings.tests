@@ -3,7 +3,7 @@ import ./sample { Place }
 import ./study { Study }
 
 fn counts(study: Study) -> List<(Text, Int)> {
-  findings(study.sample).map(it => (it.theme.topic, it.overall.likely / 1000))
+  findings_of(study.sample).map(it => (it.theme.topic, it.overall.likely / 1000))
 }
 
 test "one review can praise and complain, and counts once for each" {
@@ -47,6 +47,6 @@ test "reviews that arrive later are unknown, even with a version and stars that 
   var study = study_of(alike(10, 1))
   read_from(edit study, 0, [mark(crashes)])
   study.add_batch(alike(90, 1), 2)
-  overall = findings(study.sample)[0].overall
+  overall = findings_of(study.sample)[0].overall
   expect (overall.likely, overall.unknown, overall.population) == (10_000, 90, 100)
 }

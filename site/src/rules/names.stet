@@ -43,3 +43,8 @@ fn bands(groups: [Group], name_of: fn(Label) -> Text) -> List<Band> {
 
 // There's a band for each version of each batch.
 pub fn by_release(groups: [Group]) -> List<Band> { bands(groups, release_name) }
+
+// There's a band for each version, whichever batches it came in.
+pub fn by_version(groups: [Group]) -> List<Band> {
+  bands(groups, label => version_name(label.version))
+}

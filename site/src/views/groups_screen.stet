@@ -3,7 +3,7 @@ import extra/data_table { column }
 import ../rules/coverage { Coverage, coverage }
 import ../rules/figures
 import ../store
-import ./mosaic { ProgressMosaic }
+import ./mosaic { Mosaic }
 
 const extra_cards = 5
 
@@ -28,7 +28,7 @@ pub view GroupsScreen() {
         "Each group counts by its true size, however much of it you read. One with nothing read is unknown."
       </p>
     </hgroup>
-    <section class="card"><ProgressMosaic/></section>
+    <section class="card"><Mosaic/></section>
     <section class="card">
       <data_table.Table table={@table} label="Groups">
         view cell(row, field) { <Cell row={row} field={field}/> }

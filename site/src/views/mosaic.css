@@ -30,7 +30,7 @@
   min-width: 0.75rem;
   overflow: hidden;
   border-radius: 5px;
-  background: var(--secondary);
+  background: var(--tile, var(--selected));
   line-height: 1.2;
 }
 
@@ -39,11 +39,16 @@
 .fill {
   position: absolute;
   inset: auto 0 0;
-  background: var(--tone-soft, color-mix(in oklab, var(--primary) 26%, var(--card)));
+  background: color-mix(in oklab, var(--tone) 45%, var(--card));
   transition: height 0.3s;
 }
 
 b, small { position: relative; font-size: 0.75rem; white-space: nowrap; }
 
+.dots { display: flex; flex-wrap: wrap; justify-content: center; gap: 3px; margin: 0.35rem 0.5rem 0; }
+.dots i { width: 7px; height: 7px; border: 1px solid var(--primary-text); border-radius: 50%; }
+.dots i.read { background: var(--primary-text); }
+
+@container (width < 5.5rem) or (height < 4rem) { .dots { display: none; } }
 @container (width < 3.3rem) or (height < 2.1rem) { small { display: none; } }
 @container (width < 1.2rem) { b { display: none; } }

@@ -2,13 +2,15 @@
 // group's size, except that none is too small to see.
 import ../rules/figures
 import ../rules/coverage { coverage_of }
+import ../rules/estimate { Tally }
 import ../rules/names { by_release }
 import ../store
 
-// `count` of the tile's `out_of` are filled in, and it's striped if `is_unknown`.
-pub data Tile { count: Int, out_of: Int, is_unknown: Bool, caption: Text }
+const most_dots = 60
 
-pub view Mosaic(tiles: [Tile], ...div) {
+// With `tallies`, each tile is filled as far as its reviews have the theme, so that the colored
+// area is the estimate. Without, it has a dot for each card that was dealt from it.
+pub view Mosaic(tallies: [Tally] = [], ...div) {
   live bands = by_release(store.study.groups)
 
   <div class="mosaic" ...>
@@ -17,8 +19,7 @@ pub view Mosaic(tiles: [Tile], ...div) {
         <span class="band-name">{band.name}</span>
         <div class="tiles">
           for group in band.groups {
-            tile = tiles.get(group) else continue
-            <GroupTile group={group} tile={tile}/>
+            <GroupTile group={group} tally={tallies.get(group)}/>
           }
         </div>
       </div>
@@ -26,31 +27,33 @@ pub view Mosaic(tiles: [Tile], ...div) {
   </div>
 }
 
-view GroupTile(group: Size, tile: Tile) {
+view GroupTile(group: Size, tally: Tally?) {
   live about = coverage_of(store.study, group)
-  live description = "{@about.name}, {figures.reviews(@about.size)}: {tile.caption}"
+  live caption: Text = match tally {
+    _ if @about.read == 0 => "unknown"
+    some(it) => "{it.hits} of {it.read}"
+    none => "{@about.read} read"
+  }
+
+  live description = "{@about.name}, {figures.reviews(@about.size)}: {@caption}"
 
   <div
     class="tile"
-    class.unknown={tile.is_unknown}
+    class.unknown={@about.read == 0}
     style.flex-grow={@about.size}
     role="img"
     aria-label={@description}
     data-tip={@description}
   >
-    <div class="fill" style.height="{100 * tile.count / max(1, tile.out_of)}%"></div>
+    if tally is some(it) {
+      <div class="fill" style.height="{100 * it.hits / max(1, it.read)}%"></div>
+    }
     <b>"{store.study.groups[group].label.stars}★"</b>
-    <small>{tile.caption}</small>
+    <small>{@caption}</small>
+    if tally is none and @about.dealt <= most_dots {
+      <div class="dots">
+        for card in 0..@about.dealt { <i class.read={card < @about.read}></i> }
+      </div>
+    }
   </div>
-}
-
-// Each tile fills up as the cards dealt from its group are read.
-pub view ProgressMosaic(...Mosaic) {
-  live tiles = List.filled_by(store.study.groups.size, group => {
-    about = coverage_of(store.study, group)
-    caption: Text = if about.read == 0 { "unknown" } else { "{about.read} read" }
-    Tile { count: about.read, out_of: about.dealt, is_unknown: about.read == 0, caption }
-  })
-
-  <Mosaic tiles={@tiles} .../>
 }

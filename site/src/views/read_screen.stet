@@ -2,11 +2,14 @@
 import icons { Icon }
 import ../drafts
 import ../rules/figures
+import ../screens
 import ../store
 import ./marker { Marker }
-import ./mosaic { ProgressMosaic }
+import ./mosaic { Mosaic }
+import ./range_bar { BarList, Bar }
 
 const extra_cards = 20
+const complaints_shown = 5
 
 // This is set while the reader is looking back at a card that she has finished.
 var revisited: Size? = none
@@ -59,8 +62,9 @@ pub view ReadScreen() {
     <aside class="screen">
       <section class="card stack">
         <h2>"{@read_count.with_commas()} of {figures.reviews(store.study.size())} read"</h2>
-        <ProgressMosaic style.--mosaic-height="9rem"/>
+        <Mosaic style.--mosaic-height="9rem"/>
       </section>
+      <TopComplaints/>
     </aside>
   </div>
 }
@@ -110,9 +114,24 @@ view Finished() {
       <p class="muted">"So the shares are exact counts, and not estimates."</p>
     }
     <div class="row">
+      <button class="primary" on.click={screens.show(:estimates)}>"See the estimates"</button>
       if @more > 0 {
         <button on.click={store.deal(extra_cards)}>"Deal {@more} more"</button>
       }
     </div>
   </div>
+}
+
+view TopComplaints() {
+  live complaints = store.findings.filter(it => it.theme.verdict == :complaint)
+  live top = @complaints[..min(complaints_shown, @complaints.size)]
+
+  <section class="card stack complaint">
+    <h2>"Top complaints so far"</h2>
+    if @top.is_empty() {
+      <p class="muted">"They'll appear here as you finish reviews."</p>
+    } else {
+      <BarList bars={@top.map(it => Bar { name: it.theme.topic, estimate: it.overall })}/>
+    }
+  </section>
 }

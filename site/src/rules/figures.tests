@@ -1,0 +1,34 @@
+expect [0, 4, 5, 125, 994, 995, 1000].map(part => percent(part, 1000))
+  == ["0%", "<1%", "1%", "13%", "99%", ">99%", "100%"]
+
+expect reviews(1) == "1 review" and reviews(4200) == "4,200 reviews"
+
+test "a share is rounded to the nearest percent, and its range outward" {
+  it = Estimate {
+    population: 100,
+    unknown: 0,
+    read: 9,
+    hits: 2,
+    likely: 22_600,
+    low: 9_900,
+    high: 40_100,
+  }
+
+  expect (share(it), range(it), likely_count(it)) == ("23%", "9–41%", 23)
+  expect range(Estimate { ..it, low: 22_600, high: 22_600 }) == "exact"
+}
+
+test "a count is rounded to two figures, unless it's exact" {
+  it = Estimate {
+    population: 9000,
+    unknown: 0,
+    read: 9,
+    hits: 2,
+    likely: 1_268_000,
+    low: 0,
+    high: 2_000_000,
+  }
+
+  expect likely_count(it) == 1300
+  expect likely_count(Estimate { ..it, low: it.likely, high: it.likely }) == 1268
+}

@@ -1,0 +1,35 @@
+.track {
+  position: relative;
+  width: 100%;
+  height: 1.5rem;
+  border-right: 1px solid var(--border);
+
+  /* This draws a line at every ten percent. */
+  background-image: linear-gradient(90deg, var(--border) 1px, transparent 1px);
+}
+
+.track > * { position: absolute; top: 50%; translate: 0 -50%; transition: left 0.35s, width 0.35s; }
+.track > .likely, .track > .truth { translate: -50% -50%; }
+
+.range, .unknown-part { height: 0.7rem; border-radius: 2px; }
+.range { background: color-mix(in oklab, var(--tone) 36%, var(--card)); }
+.unknown-part { background: var(--stripes), var(--card); box-shadow: inset 0 0 0 1px var(--border); }
+.whole { width: 100%; }
+
+.likely { width: 0.8rem; height: 0.8rem; border-radius: 50%; background: var(--tone); box-shadow: 0 0 0 2px var(--card); }
+.truth { width: 3px; height: 1.35rem; border-radius: 2px; background: var(--foreground); }
+
+.share { font-variant-numeric: tabular-nums; white-space: nowrap; }
+.share small { color: var(--muted-foreground); font-weight: 400; }
+
+.bars { display: grid; grid-template-columns: fit-content(30%) 1fr auto; gap: 0.5rem 0.75rem; margin: 0; padding: 0; }
+.bars li { display: grid; grid-column: 1 / -1; grid-template-columns: subgrid; align-items: center; margin: 0; }
+.name { overflow: hidden; text-overflow: ellipsis; white-space: nowrap; }
+.figure { line-height: 1.15; text-align: end; }
+.figure > small { display: block; font-size: 0.75rem; }
+
+.legend { display: flex; flex-wrap: wrap; gap: 0.25rem 1.25rem; margin: 0; padding: 0; color: var(--muted-foreground); font-size: 0.8125rem; }
+.legend li { display: flex; align-items: center; gap: 0.4rem; margin: 0; }
+.legend .range, .legend .unknown-part { width: 1.5rem; }
+
+@media (prefers-reduced-motion: reduce) { .track > * { transition: none; } }

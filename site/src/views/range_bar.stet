@@ -1,0 +1,85 @@
+// An estimate drawn as a dot on its range. The part of the range that's owed to unknown groups is
+// striped.
+import ../rules/estimate { Estimate, per_review }
+import ../rules/figures
+
+// Returns the percentage at which an axis has to end, to fit these ranges.
+pub fn axis_end(estimates: [Estimate]) -> Int {
+  highest = estimates.map(it => figures.range_in_percent(it).1).max() else 0
+  max(1, highest.ceil_div(10)) * 10
+}
+
+// `truth` is a number of reviews, and is only known for the example.
+pub view RangeBar(estimate: Estimate, axis_end: Int, truth: Int? = none) {
+  live scale = 100.0 * 100.0 / F64(estimate.population * per_review) / F64(axis_end)
+  live known_high = estimate.high - estimate.unknown * per_review
+
+  <div
+    class="track"
+    style.background-size="{1000.0 / F64(axis_end)}% 100%"
+    role="img"
+    aria-label="{figures.share(estimate)}, range {figures.range(estimate)}"
+  >
+    <div
+      class="range"
+      style.left="{F64(estimate.low) * @scale}%"
+      style.width="{F64(@known_high - estimate.low) * @scale}%"
+    ></div>
+    if estimate.unknown > 0 {
+      <div
+        class="unknown-part"
+        style.left="{F64(@known_high) * @scale}%"
+        style.width="{F64(estimate.high - @known_high) * @scale}%"
+      ></div>
+    }
+    <div class="likely" style.left="{F64(estimate.likely) * @scale}%"></div>
+    if truth is some(count) {
+      <div class="truth" style.left="{F64(count * per_review) * @scale}%"></div>
+    }
+  </div>
+}
+
+// A share says so when there are unknown groups that it leaves out.
+pub view Share(estimate: Estimate) {
+  <b class="share">
+    {figures.share(estimate)}
+    if estimate.unknown > 0 {
+      <small data-tip="Plus an unknown part of {figures.reviews(estimate.unknown)}">" + ?"</small>
+    }
+  </b>
+}
+
+// `estimate` is none if it's unknown.
+pub data Bar { key name: Text, estimate: Estimate? }
+
+pub view BarList(bars: [Bar]) {
+  live end = axis_end(bars.filter_map(bar => bar.estimate))
+
+  <ul class="bars">
+    for bar in bars {
+      <li>
+        <div class="name">{bar.name}</div>
+        if bar.estimate is some(estimate) {
+          <RangeBar estimate={estimate} axis_end={@end}/>
+          <div class="figure">
+            <Share estimate={estimate}/> <small class="muted">" {figures.range(estimate)}"</small>
+          </div>
+        } else {
+          <div class="track"><div class="unknown-part whole"></div></div>
+          <div class="figure muted">"Unknown"</div>
+        }
+      </li>
+    }
+  </ul>
+}
+
+pub view Legend(has_unknown: Bool, has_truth: Bool) {
+  <ul class="legend complaint">
+    <li><span class="likely"></span>"Estimate"</li>
+    <li><span class="range"></span>"95% range"</li>
+    if has_unknown {
+      <li><span class="unknown-part"></span>"Could be added by unknown groups"</li>
+    }
+    if has_truth { <li><span class="truth"></span>"True share"</li> }
+  </ul>
+}

@@ -1,0 +1,48 @@
+// One theme: how common it is, and where it comes from.
+import ../rules/figures
+import ../rules/findings { Finding }
+import ../rules/names { by_version }
+import ../store
+import ./mosaic { Mosaic }
+import ./range_bar { Bar, BarList }
+import ./tags { ThemeTag }
+
+pub view ThemeDetail(finding: Finding) {
+  live versions = by_version(store.study.groups)
+    .map(band => Bar { name: band.name, estimate: finding.among(band.groups) })
+
+  <article class="card detail {finding.theme.verdict.name}" aria-label="Details">
+    <header id="detail-title">
+      <ThemeTag theme={finding.theme}/>
+    </header>
+    <Headline finding={finding}/>
+    <section>
+      <h3>"In each group"</h3>
+      <Mosaic tallies={finding.tallies} style.--mosaic-height="10.5rem"/>
+      <small class="muted">
+        "Larger groups have larger tiles, and each is filled as far as its sample says this."
+      </small>
+    </section>
+    if @versions.size > 1 {
+      <section>
+        <h3>"Share of each version's reviews"</h3>
+        <BarList bars={@versions}/>
+      </section>
+    }
+  </article>
+}
+
+view Headline(finding: Finding) {
+  live overall = finding.overall
+  live count = figures.reviews(figures.likely_count(@overall))
+
+  <p class="headline">
+    <b>"{if @overall.low == @overall.high { "Exactly" } else { "About" }} {@count}"</b>
+    <span class="muted">
+      " out of {@overall.population.with_commas()}"
+      if @overall.unknown > 0 {
+        ", plus any among the {@overall.unknown.with_commas()} unknown"
+      }
+    </span>
+  </p>
+}
