@@ -6,6 +6,7 @@ import ./store
 import ./views/estimates_screen { EstimatesScreen }
 import ./views/groups_screen { GroupsScreen }
 import ./views/read_screen { ReadScreen }
+import ./views/search_screen { SearchScreen }
 import ./views/welcome { Welcome }
 
 live has_study = not store.study.groups.is_empty()
@@ -43,6 +44,7 @@ view CurrentScreen() {
     :reading => <ReadScreen/>
     :estimates => <EstimatesScreen/>
     :groups => <GroupsScreen/>
+    :search => <SearchScreen/>
   }
 }
 

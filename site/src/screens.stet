@@ -4,6 +4,7 @@ pub table Screen | label: Str {
   reading        | "Read"
   estimates      | "Estimates"
   groups         | "Groups"
+  search         | "Search"
 }
 
 pub var current = Screen.reading

@@ -1,5 +1,5 @@
 // Steps that the page's tests share.
-import test_tabs { BrowserTab, css, open_tab }
+import test_tabs { BrowserTab, css, open_tab, role, wait }
 
 // A group's reviews all say the same, so a test knows what will be dealt whatever the shuffle.
 pub fn launch() -> Text {
@@ -34,4 +34,12 @@ pub fn read_two(tab: BrowserTab) {
   mark(tab, "crashes", "time", "Complaint")
   mark(tab, "Crashes", "ruin", "Complaint")
   tab.click("Next")
+}
+
+// Searches for a review, and opens the first one that's found.
+pub fn open_result(tab: BrowserTab, words: Str) {
+  tab.click(role(:tab, "Search"))
+  tab.type("Search the reviews", words)
+  wait(1s)
+  tab.click(css("tbody tr:first-child .result"))
 }

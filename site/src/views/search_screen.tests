@@ -1,0 +1,54 @@
+import test_tabs { css, role, wait }
+import ../steps { launch, mark, open_result, read_two, start_with }
+
+with test_tabs
+
+test "a search looks through every review, dealt or not, and shows where it matched" {
+  tab = start_with(launch())
+  tab.click("Search")
+  tab.type("Search the reviews", "ADS far")
+  wait(1s)
+  expect tab.texts(css(".result")) == List.filled(10, "Far too many ads.")
+  expect tab.texts(css("tbody tr:first-child mark")) == ["Far", "ads"]
+}
+
+test "marking search results changes no estimate, and leaves an unknown group unknown" {
+  set_time_limit(120s)
+  tab = start_with(launch())
+  read_two(tab)
+  tab.click("Estimates")
+  before = tab.texts(css("tbody tr, .unknown-notice"))
+
+  open_result(tab, "ads")
+  mark(tab, "ads", "many", "Complaint")
+  tab.click("Done")
+  open_result(tab, "music")
+  mark(tab, "music", "great", "Praise")
+  tab.click("Done")
+
+  tab.click("Estimates")
+  expect before.size == 3 and tab.texts(css("tbody tr, .unknown-notice")) == before
+}
+
+test "a review that was marked after a search is dealt unmarked" {
+  tab = start_with("1,1.0,Far too many ads.")
+  open_result(tab, "ads")
+  mark(tab, "ads", "many", "Complaint")
+  tab.click("Done")
+  tab.click(role(:tab, "Read"))
+  expect tab.count(css(".marks li")) == 0
+  tab.click("Nothing to mark")
+  tab.click("Estimates")
+  expect tab.is_visible("Nothing to estimate yet")
+}
+
+test "quoted reviews can be found again after a reload" {
+  tab = start_with(launch())
+  open_result(tab, "ads")
+  mark(tab, "ads", "many", "Complaint")
+  tab.reload()
+  tab.click("Search")
+  tab.click("Only those I've quoted")
+  expect tab.texts(css(".result")) == ["Far too many ads."]
+  expect tab.texts(css(".quoted")) == ["Complaint: Ads"]
+}
