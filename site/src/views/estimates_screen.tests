@@ -39,6 +39,7 @@ test "shares are weighted by group, and a review that complains twice counts onc
   expect tab.count(css(".unknown-notice")) == 0
   expect tab.texts(css("tbody tr")) == ["Crashes 30% 1–83% 1 of 4", "Art 60% 12–96% 2 of 4"]
   expect tab.texts(css(".detail .bars li")) == ["1.0 33% 1–88%", "1.1 0% 0–90%"]
+  expect tab.texts(css("blockquote")) == ["The art is lovely, but it crashes all the time. …"]
   tab.click("Groups")
   expect tab.texts(css("tbody tr"))[1] == "5★ on 1.0 60 60% 18 2 30.0 Deal 5 more"
 }

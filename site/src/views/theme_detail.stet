@@ -2,10 +2,14 @@
 import ../rules/figures
 import ../rules/findings { Finding }
 import ../rules/names { by_version }
+import ../rules/quotes
 import ../store
 import ./mosaic { Mosaic }
+import ./quote_list { QuoteList }
 import ./range_bar { Bar, BarList }
 import ./tags { ThemeTag }
+
+const quotes_shown = 3
 
 pub view ThemeDetail(finding: Finding) {
   live versions = by_version(store.study.groups)
@@ -29,6 +33,10 @@ pub view ThemeDetail(finding: Finding) {
         <BarList bars={@versions}/>
       </section>
     }
+    <section>
+      <h3>"In their words"</h3>
+      <QuoteList quotes={quotes.from_sample(store.study, finding.theme, quotes_shown)}/>
+    </section>
   </article>
 }
 

@@ -1,0 +1,39 @@
+import ./fixtures { alike, art, crashes, mark, read_from, study_of }
+import ./groups { Review }
+
+test "quotes are shared out by each group's estimate, and not by how much of it was read" {
+  var study = study_of(alike(100, 1) + alike(300, 2))
+  for _ in 0..6 { read_from(edit study, 0, [mark(crashes)]) }
+  for _ in 0..3 { read_from(edit study, 1, [mark(crashes)]) }
+  expect from_sample(study, crashes, 4).map(quote => quote.stars).sorted() == [1, 2, 2, 2]
+  expect from_sample(study, crashes, 1).map(quote => quote.place) == [Place { group: 1, depth: 0 }]
+}
+
+test "a review is quoted once, for its own themes, and only after it has been read" {
+  var study = study_of(alike(9, 1))
+  read_from(edit study, 0, [mark(crashes), mark(crashes, at: 8)])
+  read_from(edit study, 0, [mark(art)])
+  study.deal(1)
+  study.add_mark(:dealt(2), mark(crashes))
+  study.add_mark(:searched(Place { group: 0, depth: 7 }), mark(crashes))
+  expect from_sample(study, crashes, 5).map(quote => quote.place.depth) == [0]
+  expect from_search(study, crashes).map(quote => quote.place.depth) == [7]
+  expect from_search(study, art) == []
+}
+
+test "a quote is the sentences that were marked, and shows where it was cut" {
+  var study =
+    study_of([Review { stars: 1, version: "", text: "Hi! Since 1.2 it crashes. Always. Bye" }])
+  read_from(edit study, 0, [
+    Mark { ..mark(crashes, at: 17), judgment: mark(crashes, at: 26).judgment },
+    mark(art),
+  ])
+  expect from_sample(study, crashes, 1)[0].text() == "… Since 1.2 it crashes. Always. …"
+  expect from_sample(study, art, 1)[0].text() == "Hi! …"
+}
+
+test "a quote is always the player's own words, wherever the mark lies" (text: Text, at: u8) {
+  var study = study_of([Review { stars: 1, version: "", text }])
+  read_from(edit study, 0, [mark(art, at: at)])
+  expect text.contains(from_sample(study, art, 1)[0].words())
+}
