@@ -90,3 +90,8 @@ mark {
 
 .screen { display: grid; grid-template-columns: minmax(0, 1fr); gap: 1.25rem; }
 .screen hgroup { margin: 0; }
+
+@media print {
+  html, body { background: none; }
+  .top, .example-notice button { display: none; }
+}

@@ -1,11 +1,13 @@
 import icons { Icon }
 import widgets/tabs
+import widgets/toasts
 import widgets/tooltips
 import ./screens { Screen }
 import ./store
 import ./views/estimates_screen { EstimatesScreen }
 import ./views/groups_screen { GroupsScreen }
 import ./views/read_screen { ReadScreen }
+import ./views/report_screen { ReportScreen }
 import ./views/search_screen { SearchScreen }
 import ./views/welcome { Welcome }
 
@@ -35,6 +37,7 @@ view Page() {
     } else {
       <Welcome/>
     }
+    <toasts.ToastList/>
     <tooltips.Tooltips/>
   </div>
 }
@@ -45,6 +48,7 @@ view CurrentScreen() {
     :estimates => <EstimatesScreen/>
     :groups => <GroupsScreen/>
     :search => <SearchScreen/>
+    :report => <ReportScreen/>
   }
 }
 

@@ -5,6 +5,7 @@ pub table Screen | label: Str {
   estimates      | "Estimates"
   groups         | "Groups"
   search         | "Search"
+  report         | "Report"
 }
 
 pub var current = Screen.reading

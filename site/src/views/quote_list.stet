@@ -13,7 +13,9 @@ pub view QuoteList(quotes: [Quote]) {
             <span
               class.named={piece.span.overlaps(quote.mark.feature)}
               class.judged={piece.span.overlaps(quote.mark.judgment)}
-            >{piece.text}</span>
+            >
+              {piece.text}
+            </span>
           }
           if quote.has_after { " …" }
         </blockquote>

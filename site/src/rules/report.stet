@@ -1,0 +1,76 @@
+// What's handed to the team. The preview and both exports are made from one Report.
+import ./coverage { Coverage, describe_unknown, unknown_groups }
+import ./estimate { Estimate }
+import ./figures
+import ./findings { findings_of }
+import ./marks { Theme, Verdict }
+import ./quotes { Quote }
+import ./study { Study }
+
+// `estimate` is none for a theme that was only found by searching.
+pub data Entry { key theme: Theme, estimate: Estimate?, quotes: List<Quote> }
+
+pub data Report {
+  population: Int,
+  read: Int,
+  group_count: Int,
+  unknown: List<Coverage>,
+  entries: List<Entry>,
+}
+
+pub fn report_of(study: Study, quotes_each: Size, with_searched: Bool) -> Report {
+  var entries = findings_of(study.sample).map(it => Entry {
+    theme: it.theme,
+    estimate: it.overall,
+    quotes: quotes.from_sample(study, it.theme, quotes_each),
+  })
+
+  if with_searched { add_searched(edit entries, study) }
+  Report {
+    population: study.size(),
+    read: study.sample.read_count,
+    group_count: study.groups.size,
+    unknown: unknown_groups(study),
+    entries,
+  }
+}
+
+fn add_searched(edit entries: List<Entry>, study: Study) {
+  for mark in study.clippings.values().flat_map(marks => marks) {
+    if entries.any(entry => entry.theme == mark.theme) { continue }
+    entries.push(Entry { theme: mark.theme, estimate: none, quotes: [] })
+  }
+
+  for edit entry in entries {
+    for quote in quotes.from_search(study, entry.theme) {
+      if not entry.quotes.any(other => other.place == quote.place) { entry.quotes.push(quote) }
+    }
+  }
+}
+
+pub fn Report.entries_of(self, verdict: Verdict) -> List<Entry> {
+  @entries.filter(entry => entry.theme.verdict == verdict)
+}
+
+pub fn Report.method(self) -> Text {
+  "Based on a random sample of {@read.with_commas()} out of {figures.reviews(@population)}, in {@group_count.with_noun("group", "groups")}. "
+    + "Each group is weighted by its true size, and a review counts once for each complaint or point of praise."
+}
+
+// Returns none if something has been read in every group.
+pub fn Report.caveat(self) -> Text? {
+  if @unknown.is_empty() { return none }
+  names = @unknown.map(group => group.name).join(", ")
+  "{describe_unknown(@unknown, @population)} These are unknown: {names}. The shares add nothing for them, and the ranges allow for anything in them."
+}
+
+pub fn Entry.summary(self) -> Text {
+  it = @estimate else return "No estimate, since it was only found by searching."
+  seen = "Seen in {it.hits} of the {it.read} read."
+  if it.low == it.high {
+    return "{figures.share(it)} of all reviews, by an exact count. {seen}"
+  }
+
+  unknown: Text = if it.unknown > 0 { ", plus any in unknown groups" } else { "" }
+  "About {figures.share(it)} of all reviews{unknown} (95% range {figures.range(it)}). {seen}"
+}
