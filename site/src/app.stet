@@ -1,4 +1,5 @@
 import icons { Icon }
+import widgets/dialog
 import widgets/tabs
 import widgets/toasts
 import widgets/tooltips
@@ -9,6 +10,7 @@ import ./views/groups_screen { GroupsScreen }
 import ./views/read_screen { ReadScreen }
 import ./views/report_screen { ReportScreen }
 import ./views/search_screen { SearchScreen }
+import ./views/study_menu { ExampleNotice, StudyMenu }
 import ./views/welcome { Welcome }
 
 live has_study = not store.study.groups.is_empty()
@@ -27,16 +29,18 @@ view Page() {
         >
           view label(screen) { {screen.label} }
         </tabs.Tabs>
+        if not store.is_example { <StudyMenu/> }
       }
     </header>
     if store.is_example { <ExampleNotice/> }
     if store.is_loading {
       <main aria-busy="true"></main>
     } else if @has_study {
-      <main><tabs.Panel id="screens"><CurrentScreen/></tabs.Panel></main>
+      <main><tabs.Panel id="screens"><CurrentScreen key={store.edition}/></tabs.Panel></main>
     } else {
       <Welcome/>
     }
+    <dialog.ConfirmDialog/>
     <toasts.ToastList/>
     <tooltips.Tooltips/>
   </div>
@@ -50,16 +54,4 @@ view CurrentScreen() {
     :search => <SearchScreen/>
     :report => <ReportScreen/>
   }
-}
-
-view ExampleNotice() {
-  <p class="example-notice">
-    "This is an example. Lanternfall and its reviews are made up. "
-    <button class="link" on.click={start_over()}>"Use my own reviews"</button>
-  </p>
-}
-
-fn start_over() {
-  store.erase()
-  screens.show(:reading)
 }

@@ -11,6 +11,9 @@ import ./rules/study { Decks, Source, Study, Work }
 type Part = decks(Decks) | work(Work) | example_flag
 Part is Json
 
+data Backup { decks: Decks, work: Work }
+Backup is Json { is_saved = true }
+
 live shelf = storage.records<Part>("study", on.outside_change: load())
 
 // It has no groups until some reviews have been pasted.
@@ -18,6 +21,9 @@ pub var study = Study(:version_and_stars)
 pub var is_example = false
 pub live findings = findings_of(@study.sample)
 pub var is_loading = true
+
+// This goes up whenever the study is swapped for another, such as one that another tab has saved.
+pub var edition = 0
 pub var was_unreadable = false
 
 task load_at_start {
@@ -31,6 +37,7 @@ fn load() {
   @was_unreadable = saved is none and (@shelf.all.size > 0 or @shelf.unreadable.size > 0)
   @study = saved else Study(:version_and_stars)
   @is_example = @shelf.all.has("example")
+  @edition += 1
   drafts.discard_all()
 }
 
@@ -52,6 +59,18 @@ pub fn open_example() {
   (@study, @is_example) = (example_study(), true)
   @shelf.set("example", :example_flag)
   save_all()
+}
+
+pub fn backup() -> Text {
+  json.encode(Backup { decks: @study.decks(), work: @study.work() })
+}
+
+// Returns false, and changes nothing, if the text isn't a sound backup.
+pub fn restore_backup(text: Str) -> Bool {
+  saved = json.try_decode<Backup>(text) else return false
+  @study = Study.restore(saved.decks, saved.work) else return false
+  save_all()
+  true
 }
 
 pub fn erase() {

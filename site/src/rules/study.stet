@@ -93,12 +93,12 @@ pub fn Study.decks(self) -> Decks { Decks { grouping: @grouping, groups: @groups
 
 pub fn Study.work(self) -> Work { Work { sample: @sample, clippings: @clippings } }
 
-// Returns none if the work was done on other reviews.
+// Returns none if the work was done on other reviews, or a group is empty.
 pub fn Study.restore(decks: Decks, work: Work) -> Study? {
   claim if result is some(study) { study.decks() == decks and study.work() == work }
 
   sizes = decks.groups.map(group => group.deck.size)
-  if work.sample.sizes != sizes { return none }
+  if work.sample.sizes != sizes or sizes.has(0) { return none }
   for place, _ in work.clippings {
     if place.depth >= try sizes.get(place.group) { return none }
   }

@@ -2,8 +2,9 @@
 import browser
 import icons { Icon }
 import uploads
-import ../rules/groups { Grouping, label_of }
-import ../rules/paste { Paste, read_paste }
+import ../rules/figures
+import ../rules/groups { label_of }
+import ../rules/paste { Paste, read_paste, without_repeats }
 import ../store
 
 const sample_sizes: List<Size> = [30, 60, 100, 200]
@@ -15,14 +16,18 @@ const placeholder = """
   3, 1.0.1, Fun puzzles but far too many ads
   """
 
-pub view PasteForm() {
+// `children` is any other buttons for its footer.
+pub view PasteForm(children: view(), on.dealt) {
   var pasted = ""
-  var grouping = Grouping.version_and_stars
+  var grouping = store.study.grouping
+  var skips_repeats = true
   var cards: Size = 60
   var file_problem = ""
 
   live paste = read_paste(@pasted)
-  live reviews = @paste.reviews
+  live fresh = without_repeats(@paste.reviews, store.study.groups.flat_map(group => group.deck))
+  live repeats = @paste.reviews.size - @fresh.size
+  live reviews = if @skips_repeats { @fresh } else { @paste.reviews }
   live group_count = Set.of(@reviews.map(review => label_of(review, @grouping, 1))).size
 
   action open_file(file: File) {
@@ -39,6 +44,7 @@ pub view PasteForm() {
     if @reviews.is_empty() { return }
     store.add_batch(@reviews, @grouping, @cards)
     @pasted = ""
+    on.dealt()
   }
 
   <form class="stack" on.submit={submit()}>
@@ -68,10 +74,16 @@ pub view PasteForm() {
     </div>
     if not @file_problem.is_empty() { <p class="alert danger" role="alert">{@file_problem}</p> }
     <LeftOut paste={@paste}/>
+    if @repeats > 0 {
+      <label>
+        <input type="checkbox" checked={edit @skips_repeats}/>
+        "Skip {figures.reviews(@repeats)} that I've pasted before"
+      </label>
+    }
     <div class="choices">
       <label>
         "Group by"
-        <select value={edit @grouping}>
+        <select value={edit @grouping} disabled={not store.study.groups.is_empty()}>
           <option value="version_and_stars">"Version and stars"</option>
           <option value="stars_only">"Stars only"</option>
         </select>
@@ -91,11 +103,12 @@ pub view PasteForm() {
     <footer>
       <p class="summary" role="status">
         if not @reviews.is_empty() {
-          "{@reviews.size.with_noun("review", "reviews")} in {@group_count.with_noun("group", "groups")}"
+          "{figures.reviews(@reviews.size)} in {@group_count.with_noun("group", "groups")}"
         } else if not @pasted.is_blank() {
           "No reviews to deal"
         }
       </p>
+      children()
       <button class="primary" disabled={@reviews.is_empty()}>
         <Icon name={icons.shuffle}/>"Shuffle and deal"
       </button>

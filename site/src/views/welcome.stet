@@ -1,7 +1,19 @@
 // The first screen, which shows the idea and takes the first batch of reviews.
 import icons { Icon }
+import uploads
+import widgets/toasts
+import ../screens
 import ../store
 import ./paste_form { PasteForm }
+
+action open_backup(file: File) {
+  skip if running
+
+  text = await Files.read_text(file) else ""
+  if not store.restore_backup(text) {
+    toasts.show("That file isn't a backup from this page.", kind: :error)
+  }
+}
 
 pub view Welcome() {
   <main class="welcome">
@@ -41,8 +53,18 @@ pub view Welcome() {
           "The study saved in this browser couldn't be read. Starting another will replace it."
         </p>
       }
-      <PasteForm/>
-      <small class="muted">"Your reviews stay in this browser. Nothing is sent anywhere."</small>
+      <PasteForm on.dealt={screens.show(:reading)}/>
+      <small class="muted">
+        "Your reviews stay in this browser, and nothing is sent anywhere. "
+        <uploads.FileButton
+          class="link"
+          accept=".json"
+          multiple={false}
+          on.files={if value.first() is some(file) { open_backup(file) }}
+        >
+          "Open a backup"
+        </uploads.FileButton>
+      </small>
     </section>
   </main>
 }

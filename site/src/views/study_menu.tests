@@ -1,0 +1,70 @@
+import test_tabs { BrowserTab, css, open_tab, role, wait }
+import ../steps { launch, mark, open_result, read_two, start_with }
+
+with test_tabs
+
+fn answer_start_over(tab: BrowserTab, answer: Str) {
+  for button in ["More", "Start over…", answer] { tab.click(button) }
+}
+
+test "a later export adds only its new reviews, which are unknown until they're read" {
+  set_time_limit(120s)
+  tab = start_with(launch())
+  read_two(tab)
+  tab.click("Add reviews")
+  tab.paste("Reviews", launch() + "5,1.0,Lovely art and great music.\n".repeat(100))
+  tab.click("Skip 100 reviews that I've pasted before")
+  expect tab.texts(css(".summary")) == ["200 reviews in 3 groups"]
+  tab.click("Skip 100 reviews that I've pasted before")
+  expect tab.texts(css(".summary")) == ["100 reviews in 1 group"]
+  tab.click("Shuffle and deal")
+
+  tab.click("Estimates")
+  expect tab.is_visible("Nothing has been read in 2 groups with 110 reviews (55% of all).")
+  expect tab.texts(css("tbody .share")) == ["15% + ?", "45% + ?"]
+}
+
+test "pasting the same reviews again adds nothing" {
+  tab = start_with(launch())
+  tab.click("Add reviews")
+  tab.paste("Reviews", launch())
+  expect tab.is_visible("No reviews to deal") and tab.is_disabled("Shuffle and deal")
+}
+
+test "starting over asks first, and a backup brings everything back" {
+  set_time_limit(120s)
+  tab = start_with(launch())
+  read_two(tab)
+  for button in ["More", "Save a backup"] { tab.click(button) }
+  answer_start_over(tab, "Cancel")
+  expect tab.is_visible("Review 3 of 30")
+  answer_start_over(tab, "Erase everything")
+
+  // A backup whose group has been made to look larger is refused.
+  backup = tab.downloads()[0].text()
+  tab.add_file("edited.json", "application/json", backup.replace("[60,30,10]", "[60,90,10]").bytes)
+  tab.type(css("input[accept='.json']"), "edited.json")
+  expect tab.is_visible("That file isn't a backup from this page.")
+
+  tab.add_file("backup.json", "application/json", backup.bytes)
+  tab.type(css("input[accept='.json']"), "backup.json")
+  expect tab.is_visible("Review 3 of 30") and tab.texts(css("aside .share")) == ["30% + ?"]
+}
+
+test "two tabs share one study, even when one erases what the other has open" {
+  set_time_limit(120s)
+  first = start_with(launch())
+  second = open_tab("/")
+  mark(first, "art", "Lovely", "Praise")
+  wait(1s)
+  second.click("Next")
+  wait(1s)
+  expect first.is_visible("Review 2 of 30")
+  first.click("Estimates")
+  expect first.texts(css("tbody .share")) == ["60% + ?"]
+
+  open_result(first, "ads")
+  answer_start_over(second, "Erase everything")
+  wait(1s)
+  expect first.is_visible("Start with your reviews") and first.count(role(:dialog)) == 0
+}
