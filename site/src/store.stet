@@ -7,6 +7,7 @@ import ./rules/findings { findings_of }
 import ./rules/groups { Grouping, Review }
 import ./rules/marks { Mark }
 import ./rules/study { Decks, Source, Study, Work }
+import ./rules/topics
 
 type Part = decks(Decks) | work(Work) | example_flag
 Part is Json
@@ -20,6 +21,8 @@ live shelf = storage.records<Part>("study", on.outside_change: load())
 pub var study = Study(:version_and_stars)
 pub var is_example = false
 pub live findings = findings_of(@study.sample)
+pub live filings = topics.filings(@study)
+pub live known_topics = topics.topics_in(@filings)
 pub var is_loading = true
 
 // This goes up whenever the study is swapped for another, such as one that another tab has saved.
@@ -108,5 +111,10 @@ pub fn add_mark(source: Source, mark: Mark) {
 
 pub fn remove_mark(source: Source, mark: Mark) {
   @study.remove_mark(source, mark)
+  save_work()
+}
+
+pub fn rename_topic(from: Str, to: Str) {
+  @study.rename_topic(from, to)
   save_work()
 }

@@ -50,3 +50,17 @@ test "reviews that arrive later are unknown, even with a version and stars that 
   overall = findings_of(study.sample)[0].overall
   expect (overall.likely, overall.unknown, overall.population) == (10_000, 90, 100)
 }
+
+test "a review that had both of two merged topics counts once" {
+  freezes = Theme { ..crashes, topic: "Freezes" }
+  var study = study_of(alike(40, 1))
+  for marks in [[mark(crashes), mark(freezes, at: 3)], [mark(freezes), mark(art)]] {
+    read_from(edit study, 0, marks)
+  }
+
+  for _ in 0..2 { read_from(edit study, 0, []) }
+  study.add_mark(:searched(Place { group: 0, depth: 9 }), mark(freezes))
+  study.rename_topic("Freezes", "Crashes")
+  expect counts(study) == [("Crashes", 20), ("Art", 10)]
+  expect study.clippings.values() == [[mark(crashes)]]
+}

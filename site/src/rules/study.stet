@@ -1,6 +1,6 @@
 // A study is all that the page knows about one launch.
 import ./groups { Group, Grouping, Review, shuffled_groups }
-import ./marks { Mark }
+import ./marks { Mark, Theme }
 import ./sample { Place, Sample }
 
 // How the reader came to a review: as a card of the sample, or by searching for it.
@@ -83,6 +83,22 @@ pub fn Study.remove_mark(edit self, source: Source, mark: Mark) {
   claim if source is :searched(_) { identical(@sample, old @sample) }
 
   @set_marks(source, @marks_from(source).filter(other => other != mark))
+}
+
+// If `to` is already a topic, this merges the two.
+pub fn Study.rename_topic(edit self, from: Str, to: Str) {
+  for card in 0..@sample.cards.size {
+    @sample.set_marks(card, refiled(@sample.cards[card].marks, from, to))
+  }
+
+  for _, edit marks in @clippings { marks = refiled(marks, from, to) }
+}
+
+fn refiled(marks: [Mark], from: Str, to: Str) -> List<Mark> {
+  marks.map(mark => {
+    topic: Text = if mark.theme.topic == from { to } else { mark.theme.topic }
+    Mark { ..mark, theme: Theme { ..mark.theme, topic } }
+  })
 }
 
 // A study is saved in two parts, so that a new mark doesn't rewrite thousands of reviews.

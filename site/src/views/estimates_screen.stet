@@ -73,7 +73,11 @@ pub view EstimatesScreen() {
           }
           <Legend has_unknown={not @unknown.is_empty()} has_truth={@truth.size > 0}/>
         </div>
-        <ThemeDetail key={finding.theme} finding={finding}/>
+        <ThemeDetail
+          key={finding.theme}
+          finding={finding}
+          on.renamed={@chosen = Theme { ..finding.theme, topic: value }}
+        />
       </div>
     } else {
       <div class="card empty">

@@ -14,9 +14,6 @@ import ../store
 import ./passage { Passage }
 import ./tags { Rating, ThemeTag, VerdictIcon }
 
-live filings = topics.filings(store.study)
-live known_topics = topics.topics_in(@filings)
-
 fn text_of(source: Source) -> Text { store.study.review_at(store.study.place_of(source)).text }
 
 fn highlighted(source: Source, pen: Pen) -> Text {
@@ -24,13 +21,13 @@ fn highlighted(source: Source, pen: Pen) -> Text {
 }
 
 fn topic_text(source: Source) -> Text {
-  drafts.of(source).topic else suggest_topic(highlighted(source, :feature), @filings)
+  drafts.of(source).topic else suggest_topic(highlighted(source, :feature), store.filings)
 }
 
 // Returns none while the draft lacks a highlight or a topic.
 fn finished_mark(source: Source, verdict: Verdict) -> Mark? {
   draft = drafts.of(source)
-  topic = topic_named(topic_text(source), @known_topics)
+  topic = topic_named(topic_text(source), store.known_topics)
   if topic.is_empty() { return none }
   Mark { theme: Theme { topic, verdict }, feature: try draft.feature, judgment: try draft.judgment }
 }
@@ -78,7 +75,8 @@ pub view Marker(source: Source) {
 view Tools(source: Source) {
   live draft = drafts.of(source)
   live is_ready = finished_mark(source, :praise) is not none
-  live offered = @known_topics.filter(topic => text_search.contains(topic, @draft.topic else ""))
+  live offered =
+    store.known_topics.filter(topic => text_search.contains(topic, @draft.topic else ""))
 
   <div class="tools">
     for pen in Pen.all {

@@ -7,17 +7,21 @@ import ../store
 import ./mosaic { Mosaic }
 import ./quote_list { QuoteList }
 import ./range_bar { Bar, BarList }
+import ./rename_dialog { RenameDialog }
 import ./tags { ThemeTag }
 
 const quotes_shown = 3
 
-pub view ThemeDetail(finding: Finding) {
+// `on.renamed` is given the topic's new name.
+pub view ThemeDetail(finding: Finding, on.renamed: Text) {
+  var is_renaming = false
   live versions = by_version(store.study.groups)
     .map(band => Bar { name: band.name, estimate: finding.among(band.groups) })
 
   <article class="card detail {finding.theme.verdict.name}" aria-label="Details">
     <header id="detail-title">
       <ThemeTag theme={finding.theme}/>
+      <button class="ghost small" on.click={@is_renaming = true}>"Rename or merge"</button>
     </header>
     <Headline finding={finding}/>
     <section>
@@ -38,6 +42,13 @@ pub view ThemeDetail(finding: Finding) {
       <QuoteList quotes={quotes.from_sample(store.study, finding.theme, quotes_shown)}/>
     </section>
   </article>
+  if @is_renaming {
+    <RenameDialog
+      topic={finding.theme.topic}
+      on.renamed={on.renamed(value)}
+      on.close={@is_renaming = false}
+    />
+  }
 }
 
 view Headline(finding: Finding) {
