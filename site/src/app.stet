@@ -16,7 +16,10 @@ import ./views/welcome { Welcome }
 live has_study = not store.study.groups.is_empty()
 
 view Page() {
-  <div class="app">
+  <div
+    class="app"
+    on.keydown={if @has_study and screens.current == :reading { read_screen.press(event) }}
+  >
     <header class="top">
       <span class="brand"><Icon name={icons.highlighter}/>"Launch Review Sampler"</span>
       if @has_study {

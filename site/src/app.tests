@@ -1,4 +1,4 @@
-import test_tabs { css, open_tab }
+import test_tabs { css, open_tab, role }
 import ./steps { launch, mark, start_with }
 
 with test_tabs
@@ -20,4 +20,11 @@ test "the example says that it's made up, and leaves nothing behind" {
   tab.click("Use my own reviews")
   tab.reload()
   expect tab.is_visible("Start with your reviews") and tab.count(css(".example-notice")) == 0
+}
+
+test "a shortcut pressed before there's a study saves nothing" {
+  tab = open_tab("/")
+  tab.press("n")
+  tab.reload()
+  expect tab.is_visible("Start with your reviews") and tab.count(role(:alert)) == 0
 }

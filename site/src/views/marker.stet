@@ -4,6 +4,7 @@ import icons { Icon }
 import text_search
 import widgets/combobox
 import ../drafts
+import ../keys { Marking }
 import ../rules/draft { Pen }
 import ../rules/marks { Mark, Theme, Verdict }
 import ../rules/names { version_name }
@@ -32,9 +33,25 @@ fn finished_mark(source: Source, verdict: Verdict) -> Mark? {
   Mark { theme: Theme { topic, verdict }, feature: try draft.feature, judgment: try draft.judgment }
 }
 
-pub fn judge(source: Source, verdict: Verdict) {
+fn judge(source: Source, verdict: Verdict) {
   store.add_mark(source, finished_mark(source, verdict) else return)
+  clear(source)
+}
+
+// The button that was pressed is now disabled, so the focus goes back to the words.
+fn clear(source: Source) {
   drafts.discard(source)
+  Window.focus("passage")
+}
+
+pub fn run_shortcut(source: Source, marking: Marking) {
+  match marking {
+    :feature_pen => drafts.change(source, it => it.pen = :feature)
+    :judgment_pen => drafts.change(source, it => it.pen = :judgment)
+    :praise => judge(source, :praise)
+    :complaint => judge(source, :complaint)
+    :clear => clear(source)
+  }
 }
 
 pub view Marker(source: Source) {
@@ -117,7 +134,7 @@ view Tools(source: Source) {
           <VerdictIcon verdict={verdict}/>{verdict.label}
         </button>
       }
-      <button class="ghost" disabled={not @draft.is_begun()} on.click={drafts.discard(source)}>
+      <button class="ghost" disabled={not @draft.is_begun()} on.click={clear(source)}>
         "Clear"
       </button>
     </div>

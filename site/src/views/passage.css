@@ -1,5 +1,6 @@
 .passage {
   margin: 0;
+  outline: 0;
   font: clamp(1.25rem, 2.2vw, 1.55rem) / 1.75 var(--font-heading);
   white-space: pre-wrap;
   overflow-wrap: anywhere;

@@ -43,6 +43,8 @@ pub view Passage(text: Str, marks: [Mark], draft: Draft, on.tap: Span, on.sweep:
 
   <p
     class="passage pen-{draft.pen.name}"
+    id="passage"
+    tabindex="-1"
     dir="auto"
     role="group"
     aria-label="Review"

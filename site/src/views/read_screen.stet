@@ -1,10 +1,13 @@
 // The desk where the sample is read, a card at a time.
 import icons { Icon }
+import widgets/menus
+import widgets/shortcuts
 import ../drafts
+import ../keys
 import ../rules/figures
 import ../screens
 import ../store
-import ./marker { Marker }
+import ./marker { Marker, run_shortcut }
 import ./mosaic { Mosaic }
 import ./range_bar { BarList, Bar }
 
@@ -37,6 +40,15 @@ fn go_on() {
   @revisited = none
 }
 
+pub fn press(key: KeyEvent) {
+  chosen = keys.action_of(key, keys.reading) else return
+  match chosen {
+    :marking(marking) => if @card < @dealt_count { run_shortcut(:dealt(@card), marking) }
+    :next => go_on()
+    :back => go_back()
+  }
+}
+
 pub view ReadScreen() {
   <div class="desk">
     <div class="screen">
@@ -49,6 +61,10 @@ pub view ReadScreen() {
           value={@read_count}
           max={max(1, @dealt_count)}
         ></progress>
+        <menus.Popover class="ghost small wide-only" popup_label="Keyboard shortcuts">
+          view label() { <Icon name={icons.keyboard}/>"Keys" }
+          <shortcuts.Sheet commands={keys.reading}/>
+        </menus.Popover>
       </header>
       <section class="card current" class.has-more={@card + 1 < @dealt_count}>
         if @card < @dealt_count {
@@ -83,16 +99,18 @@ view Moves() {
         if @is_half_marked {
           "Finish this mark with Praise or Complaint, or clear it."
         } else if @card < @read_count {
-          "This one is already counted. Changes count at once."
+          "This one is counted, so changes count at once. "
+          <button class="link" on.click={@revisited = none}>"Return to my place"</button>
         } else {
           "Click words or drag across them. Mark every opinion."
         }
       </small>
-      // The second click of a double click would count a review that nobody had seen.
+      // A double click, or Enter held down, would count a review that nobody had seen.
       <button
         class="primary"
         disabled={@is_half_marked}
         on.click={if event.click_count < 2 { go_on() }}
+        on.keydown={if event.repeat and event.key == "Enter" { event.prevent_default() }}
       >
         if @is_blank { "Nothing to mark" } else { "Next" }
         <Icon name={icons.arrow_right}/>

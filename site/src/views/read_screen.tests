@@ -46,3 +46,38 @@ test "more can be dealt until every review has been read" {
   for _ in 0..2 { tab.click("Nothing to mark") }
   expect tab.is_visible("You've read every review")
 }
+
+test "shortcuts mark and move, except while a topic is being typed" {
+  tab = start_with(launch())
+  for text in ["art", "Lovely"] { tab.click(word(text)) }
+  tab.type("Topic", "pixel art")
+  expect tab.count(css(".marks li")) == 0
+  tab.press_in(word("art"), "n")
+  expect tab.is_visible("Review 1 of 30")
+  tab.press("p")
+  expect tab.texts(css(".marks .theme-tag")) == ["Praise: pixel art"]
+  for key in ["n", "n", "b", "b"] { tab.press(key) }
+  expect tab.is_visible("Review 1 of 30")
+  tab.click("Return to my place")
+  expect tab.is_visible("Review 3 of 30")
+}
+
+test "a key that's held down finishes just one review" {
+  key = each("n", "enter")
+  tab = start_with(launch())
+  tab.focus("Nothing to mark")
+  tab.key_down(key)
+  for _ in 0..3 { tab.key_repeat(key) }
+  tab.key_up(key)
+  expect tab.is_visible("1 of 100 reviews read")
+}
+
+test "no key finishes a review from another screen, or from inside a menu" {
+  tab = start_with(launch())
+  tab.click("More")
+  for key in ["n", "escape"] { tab.press(key) }
+  tab.click("Estimates")
+  tab.press("n")
+  tab.click(role(:tab, "Read"))
+  expect tab.is_visible("0 of 100 reviews read")
+}

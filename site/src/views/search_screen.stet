@@ -4,12 +4,13 @@ import icons { Icon }
 import extra/data_table { column }
 import widgets/dialog
 import ../drafts
+import ../keys
 import ../rules/groups { Group, Stars }
 import ../rules/matches { split_at_matches }
 import ../rules/names { in_order, version_name }
 import ../rules/sample { Place }
 import ../store
-import ./marker { Marker }
+import ./marker { Marker, run_shortcut }
 import ./tags { Rating, ThemeTag }
 
 data Row { place: Place, text: Text, stars: Stars, version: Text }
@@ -101,7 +102,16 @@ view Result(row: Row, words: [Text], on.open) {
 view QuoteDialog(place: Place, on.close) {
   live is_half_marked = drafts.of(:searched(place)).is_begun()
 
-  <dialog.Dialog class="quote-dialog" aria-label="Mark a quote" on.close={on.close()}>
+  <dialog.Dialog
+    class="quote-dialog"
+    aria-label="Mark a quote"
+    on.keydown={
+      if keys.action_of(event, keys.marking) is some(:marking(it)) {
+        run_shortcut(:searched(place), it)
+      }
+    }
+    on.close={on.close()}
+  >
     <p class="alert"><Icon name={icons.search}/>"Found by searching, so it's for quotes only."</p>
     <Marker source={:searched(place)}/>
     <footer>

@@ -1,5 +1,5 @@
 import test_tabs { css, role, wait }
-import ../steps { launch, mark, open_result, read_two, start_with }
+import ../steps { launch, mark, open_result, read_two, start_with, word }
 
 with test_tabs
 
@@ -51,4 +51,14 @@ test "quoted reviews can be found again after a reload" {
   tab.click("Only those I've quoted")
   expect tab.texts(css(".result")) == ["Far too many ads."]
   expect tab.texts(css(".quoted")) == ["Complaint: Ads"]
+}
+
+test "the marking keys act on the result that's open, and not on the sample's card" {
+  tab = start_with(launch())
+  open_result(tab, "ads")
+  for text in ["ads", "many"] { tab.click(word(text)) }
+  for key in ["c", "n", "escape"] { tab.press(key) }
+  expect tab.texts(css(".quoted")) == ["Complaint: Ads"]
+  tab.click(role(:tab, "Read"))
+  expect tab.is_visible("Review 1 of 30") and tab.count(css(".marks li")) == 0
 }
