@@ -91,6 +91,12 @@ mark {
 .screen { display: grid; grid-template-columns: minmax(0, 1fr); gap: 1.25rem; }
 .screen hgroup { margin: 0; }
 
+@media (width < 52rem) {
+  .top { column-gap: 0.5rem; }
+  .brand { min-height: 3.25rem; }
+  .top [role="tablist"] { order: 1; flex-basis: 100%; }
+}
+
 @media print {
   html, body { background: none; }
   .top, .example-notice button { display: none; }

@@ -1,5 +1,5 @@
-import test_tabs { css, open_tab, role }
-import ./steps { launch, mark, start_with }
+import test_tabs { css, open_tab, role, wait }
+import ./steps { launch, mark, read_two, start_with }
 
 with test_tabs
 
@@ -27,4 +27,27 @@ test "a shortcut pressed before there's a study saves nothing" {
   tab.press("n")
   tab.reload()
   expect tab.is_visible("Start with your reviews") and tab.count(role(:alert)) == 0
+}
+
+test "every screen fits a phone" {
+  set_time_limit(120s)
+  tab = start_with(launch() + "2,{"9".repeat(40)},{"a".repeat(200)}")
+  tab.resize(360, 740)
+  read_two(tab)
+  for screen in Screen.all {
+    tab.click(role(:tab, screen.label))
+    wait(1s)
+    expect not tab.overflows_horizontally(css("html"))
+  }
+}
+
+test "nothing that's pressed at random breaks the page" {
+  set_time_limit(240s)
+  tab = start_with(launch())
+  read_two(tab)
+  for screen in Screen.all {
+    tab.reload()
+    if tab.count(role(:tab)) > 0 { tab.click(role(:tab, screen.label)) }
+    tab.run_random_steps(25)
+  }
 }

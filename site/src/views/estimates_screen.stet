@@ -109,7 +109,7 @@ view Ranking(verdict: Verdict, open: Theme, truth: Map<Theme, Int>, on.choose: T
     column("overall.likely", "Share", width: 84, cell_class: "card-top"),
     column("chart", "0 to {@end}% of all reviews", cell_class: "chart", has_data: false),
     column("overall.high", "Range", width: 90),
-    column("overall.hits", "Seen in", width: 85),
+    column("overall.hits", "Seen in", width: 85, cell_class: "wide-only"),
   ]
   live table = data_table.table(@rows, row => row.topic, @columns, is_paged: false)
 

@@ -10,10 +10,10 @@ const extra_cards = 5
 const columns = [
   column("name", "Group"),
   column("size", "Reviews"),
-  column("weight", "Weight", numeric: true, has_data: false),
-  column("dealt", "Dealt"),
+  column("weight", "Weight", numeric: true, cell_class: "wide-only", has_data: false),
+  column("dealt", "Dealt", cell_class: "wide-only"),
   column("read", "Read"),
-  column("voice", "Each one read stands for", numeric: true, has_data: false),
+  column("voice", "Each stands for", numeric: true, has_data: false),
   data_table.actions_column("Deal more", width: 110),
 ]
 

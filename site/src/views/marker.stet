@@ -142,6 +142,6 @@ view Tools(source: Source) {
 }
 
 table prompt(pen: Pen) -> Str {
-  :feature  => "Highlight what it's about"
-  :judgment => "Highlight the words that judge it"
+  :feature  => "What it's about"
+  :judgment => "Words that judge it"
 }

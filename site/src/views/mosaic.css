@@ -49,6 +49,6 @@ b, small { position: relative; font-size: 0.75rem; white-space: nowrap; }
 .dots i { width: 7px; height: 7px; border: 1px solid var(--primary-text); border-radius: 50%; }
 .dots i.read { background: var(--primary-text); }
 
-@container (width < 5.5rem) or (height < 4rem) { .dots { display: none; } }
+@container (width < 6.5rem) or (height < 4rem) { .dots { display: none; } }
 @container (width < 3.3rem) or (height < 2.1rem) { small { display: none; } }
 @container (width < 1.2rem) { b { display: none; } }

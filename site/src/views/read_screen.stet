@@ -102,7 +102,7 @@ view Moves() {
           "This one is counted, so changes count at once. "
           <button class="link" on.click={@revisited = none}>"Return to my place"</button>
         } else {
-          "Click words or drag across them. Mark every opinion."
+          "Click or drag over the feature, then the words that judge it."
         }
       </small>
       // A double click, or Enter held down, would count a review that nobody had seen.

@@ -3,11 +3,11 @@
 aside { position: sticky; top: 1rem; --gap: 0.75rem; }
 aside > button { width: 100%; }
 
-.paper { display: grid; gap: 1rem; padding: clamp(1.25rem, 4vw, 2.75rem); }
+.paper { display: grid; overflow-wrap: anywhere; gap: 1rem; padding: clamp(1.25rem, 4vw, 2.75rem); }
 .paper h1 { font-size: 2.1rem; }
 .paper h1, .paper h3, .paper p { margin: 0; }
 .paper h2 { margin: 1.25rem 0 0; color: var(--tone); font: 700 1.4rem var(--font-heading); }
-.paper h3 { font-size: 1.0625rem; overflow-wrap: anywhere; }
+.paper h3 { font-size: 1.0625rem; }
 
 .caveat { padding-left: 1.75rem; background: var(--stripes) 0 0 / 1rem 100% no-repeat; }
 
