@@ -24,6 +24,7 @@ pub fn tally(sample: Sample, group: Size, theme: Theme) -> Tally {
 
 // Returns none if nothing has been read.
 pub fn finding(sample: Sample, theme: Theme) -> Finding? {
+  claim (result is none) == (sample.read_count == 0)
   claim if result is some(it) {
     it.theme == theme
       and it.tallies.size == sample.sizes.size
@@ -38,6 +39,8 @@ pub fn finding(sample: Sample, theme: Theme) -> Finding? {
 
 // Returns a finding for each theme in the cards that have been read, the most common first.
 pub fn findings_of(sample: Sample) -> List<Finding> {
+  claim every it in result { finding(sample, it.theme) == it }
+
   var themes = Set<Theme>()
   for card in sample.read_cards() {
     for mark in card.marks { themes.add(mark.theme) }

@@ -34,7 +34,8 @@ pub fn Study.place_of(self, source: Source) -> Place {
 
 // The new reviews get groups of their own, and nothing that has been dealt or read is disturbed.
 pub fn Study.add_batch(edit self, reviews: [Review], seed: Int) {
-  claim @groups[..old @groups.size] == old @groups
+  claim @groups
+    == old @groups + shuffled_groups(reviews, @grouping, (old self).batch_count() + 1, seed)
   claim @sample.cards == old @sample.cards and @sample.read_count == old @sample.read_count
 
   added = shuffled_groups(reviews, @grouping, @batch_count() + 1, seed)
