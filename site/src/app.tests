@@ -51,3 +51,23 @@ test "nothing that's pressed at random breaks the page" {
     tab.run_random_steps(25)
   }
 }
+
+test "a damaged save is reported, and the study that replaces it isn't taken for the example" {
+  tab = open_tab("/")
+  tab.click("Try an example launch")
+  tab.store_file("study/work", "not JSON".bytes)
+  tab.reload()
+  expect tab.has_text(role(:alert), "couldn't be read")
+  tab.paste("Reviews", launch())
+  tab.click("Shuffle and deal")
+  tab.reload()
+  expect tab.is_visible("Review 1 of 60") and tab.count(css(".example-notice")) == 0
+}
+
+test "with no room to save, the reader is told and can go on" {
+  tab = start_with(launch())
+  tab.set_storage_full(true)
+  tab.click("Nothing to mark")
+  wait(1s)
+  expect tab.is_visible("Review 2 of 30") and tab.has_text(role(:alert), "save")
+}

@@ -39,7 +39,7 @@ fn load() {
   saved = saved_study()
   @was_unreadable = saved is none and (@shelf.all.size > 0 or @shelf.unreadable.size > 0)
   @study = saved else Study(:version_and_stars)
-  @is_example = @shelf.all.has("example")
+  @is_example = saved is not none and @shelf.all.has("example")
   @edition += 1
   drafts.discard_all()
 }
@@ -54,13 +54,13 @@ fn save_work() { @shelf.set("work", :work(@study.work())) }
 
 fn save_all() {
   @shelf.set("decks", :decks(@study.decks()))
+  if @is_example { @shelf.set("example", :example_flag) } else { @shelf.remove("example") }
   save_work()
   @was_unreadable = false
 }
 
 pub fn open_example() {
   (@study, @is_example) = (example_study(), true)
-  @shelf.set("example", :example_flag)
   save_all()
 }
 
