@@ -13,10 +13,13 @@ test "the reader's place and marks are still there after a reload" {
 }
 
 test "the example says that it's made up, and leaves nothing behind" {
+  set_time_limit(120s)
   tab = open_tab("/")
   tab.click("Try an example launch")
   tab.reload()
   expect tab.is_visible("90 of 4,840 reviews read") and tab.count(css(".example-notice")) == 1
+  for button in ["Back", "Use my own reviews", "Try an example launch"] { tab.click(button) }
+  expect tab.is_visible("Review 91 of 110")
   tab.click("Use my own reviews")
   tab.reload()
   expect tab.is_visible("Start with your reviews") and tab.count(css(".example-notice")) == 0

@@ -38,7 +38,7 @@ pub view EstimatesScreen() {
   <div class="screen">
     <header>
       <hgroup>
-        <h1>"What {figures.reviews(store.study.size())} say"</h1>
+        <h1>"What's in {figures.reviews(store.study.size())}"</h1>
         <p>
           "From the {store.study.sample.read_count.with_commas()} that you've read, with each group weighted by its size."
         </p>

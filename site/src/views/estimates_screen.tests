@@ -87,3 +87,9 @@ test "the example can reveal its true shares" {
   tab.click("Reveal the true shares")
   expect tab.count(css("tbody .truth")) == 9
 }
+
+test "Keep reading deals a card from each group that the sample missed" {
+  tab = start_with(List.filled_by(33, version => "3,1.{version},Fine.").join("\n"))
+  for button in ["Estimates", "Keep reading"] { tab.click(button) }
+  expect tab.is_visible("Review 1 of 33")
+}

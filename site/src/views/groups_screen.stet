@@ -25,7 +25,7 @@ pub view GroupsScreen() {
     <hgroup>
       <h1>"{figures.reviews(store.study.size())} in {@rows.size.with_noun("group", "groups")}"</h1>
       <p>
-        "Each group counts by its true size, however much of it you read. One with nothing read is unknown."
+        "Each group counts by its true size, however much of it you read. Each dot is a card that was dealt, and a striped group is unknown."
       </p>
     </hgroup>
     <section class="card"><Mosaic/></section>

@@ -97,7 +97,7 @@ pub view PasteForm(children: view(), on.dealt) {
     </div>
     if @group_count > @cards {
       <p class="alert warning">
-        "There are more groups than reviews in the sample, so the smallest will stay unknown until you deal more."
+        "There are more groups than reviews in the sample, so the smallest groups will stay unknown until you deal more."
       </p>
     }
     <footer>

@@ -4,6 +4,7 @@ import widgets/menus
 import widgets/shortcuts
 import ../drafts
 import ../keys
+import ../rules/coverage { unknown_groups }
 import ../rules/figures
 import ../screens
 import ../store
@@ -23,6 +24,12 @@ live dealt_count = store.study.sample.cards.size
 // This is one past the last card once they've all been read.
 live card = min(@revisited else @read_count, @read_count)
 live is_half_marked = drafts.of(:dealt(@card)).is_begun()
+
+task leave_old_study {
+  restart on store.edition
+
+  @revisited = none
+}
 
 fn go_back() {
   if @card > 0 and not @is_half_marked { @revisited = @card - 1 }
@@ -79,6 +86,11 @@ pub view ReadScreen() {
       <section class="card stack">
         <h2>"{@read_count.with_commas()} of {figures.reviews(store.study.size())} read"</h2>
         <Mosaic style.--mosaic-height="9rem"/>
+        if not unknown_groups(store.study).is_empty() {
+          <small class="muted">
+            "A striped group is unknown until you read one of its reviews."
+          </small>
+        }
       </section>
       <TopComplaints/>
     </aside>
@@ -126,7 +138,9 @@ view Finished() {
     <Icon name={icons.circle_check_big}/>
     if @more > 0 {
       <h2>"You've read all that was dealt"</h2>
-      <p class="muted">"Reading more narrows every range. Four times as many roughly halves it."</p>
+      <p class="muted">
+        "Reading more narrows the ranges. Four times as many roughly halves them."
+      </p>
     } else {
       <h2>"You've read every review"</h2>
       <p class="muted">"So the shares are exact counts, and not estimates."</p>
