@@ -32,6 +32,13 @@ test "an unknown group adds nothing to a share, and all of itself to the range" 
   expect tab.texts(css(".headline"))
     == ["About 30 reviews out of 100, plus any among the 10 unknown"]
   expect tab.texts(css(".detail .bars li"))[1] == "1.1 Unknown"
+
+  // The stripes take up the unknown tenth of an axis that ends at 100%.
+  stripes = tab.bounding_box(css(".ranking.complaint .unknown-part"))
+  expect (stripes.width / tab.bounding_box(css(".ranking.complaint .track")).width).is_near(
+    0.1,
+    0.01,
+  )
 }
 
 test "shares are weighted by group, and a review that complains twice counts once" {
@@ -40,8 +47,12 @@ test "shares are weighted by group, and a review that complains twice counts onc
   expect tab.texts(css("tbody tr")) == ["Crashes 30% 1–83% 1 of 4", "Art 60% 12–96% 2 of 4"]
   expect tab.texts(css(".detail .bars li")) == ["1.0 33% 1–88%", "1.1 0% 0–90%"]
   expect tab.texts(css("blockquote")) == ["The art is lovely, but it crashes all the time. …"]
+  expect tab.texts(css("blockquote .named")) == ["crashes"]
+    and tab.texts(css("blockquote .judged")) == ["time"]
   tab.click("Groups")
   expect tab.texts(css("tbody tr"))[1] == "5★ on 1.0 60 60% 18 2 30.0 Deal 5 more"
+  expect tab.count(css(".tile:nth-child(2) i")) == 18
+    and tab.count(css(".tile:nth-child(2) i.read")) == 2
 }
 
 test "the bars and the tiles are drawn where the figures say" {
@@ -86,6 +97,13 @@ test "the example can reveal its true shares" {
   expect tab.count(css("tbody .truth")) == 0
   tab.click("Reveal the true shares")
   expect tab.count(css("tbody .truth")) == 9
+
+  // The example's own tests show that each of its ranges holds the truth.
+  starts = tab.bounding_boxes(css("tbody .range")).map(box => box.x)
+  ends = tab.bounding_boxes(css("tbody .unknown-part")).map(box => box.x + box.width)
+  for row, marker in tab.bounding_boxes(css("tbody .truth")) {
+    expect starts[row] < marker.x < ends[row]
+  }
 }
 
 test "Keep reading deals a card from each group that the sample missed" {

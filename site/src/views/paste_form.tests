@@ -11,6 +11,8 @@ test "a paste is summed up before it's dealt, with the lines that are left out" 
     == ["1 rating with no text", "Line 3 doesn't have a rating from 1 to 5"]
   tab.type("Group by", "Stars only")
   expect tab.texts(css(".summary")) == ["3 reviews in 2 groups"]
+  for button in ["Shuffle and deal", "Groups"] { tab.click(button) }
+  expect tab.texts(css("h1")) == ["3 reviews in 2 groups"]
 }
 
 test "a UTF-16 export is opened, and a picture is turned down" {
@@ -25,4 +27,18 @@ test "a UTF-16 export is opened, and a picture is turned down" {
   tab.drop_files("Reviews", ["play.csv"])
   expect tab.texts(css(".summary")) == ["1 review in 1 group"]
   expect tab.count(role(:alert)) == 0
+}
+
+test "the same paste is shuffled differently each time" {
+  set_time_limit(120s)
+  tab = open_tab("/")
+  var first_cards = Set<Text>()
+  for _ in 0..3 {
+    tab.paste("Reviews", List.filled_by(200, number => "3,1.0,Number {number}").join("\n"))
+    tab.click("Shuffle and deal")
+    first_cards.add(tab.texts(css(".passage"))[0])
+    for button in ["More", "Start over…", "Erase everything"] { tab.click(button) }
+  }
+
+  expect first_cards.size > 1
 }
