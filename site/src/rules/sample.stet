@@ -112,3 +112,17 @@ pub fn Sample.set_marks(edit self, card: Size, take marks: List<Mark>) {
 
   @cards[card].marks = marks
 }
+
+// This says the harm in its own words, so it would catch a slip in `count_from`.
+pub proof fn no_review_is_dealt_twice(sample: Sample, earlier: Size, later: Size) {
+  require earlier < later < sample.cards.size
+  claim sample.cards[earlier].place != sample.cards[later].place
+
+  group = sample.cards[earlier].place.group
+  prove sample.cards[..later] == sample.cards[..earlier + 1] + sample.cards[earlier + 1..later]
+  count_join(
+    sample.cards[..earlier + 1],
+    sample.cards[earlier + 1..later],
+    card => card.place.group == group,
+  )
+}
