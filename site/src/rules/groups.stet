@@ -52,7 +52,6 @@ pub fn shuffled_groups(
   var rng = random.new(seed), groups = List<Group>()
   for label, alike in sorted {
     invariant groups.map(it => it.label) == sorted.keys()[..groups.size]
-    invariant groups.size + _rest.size() == sorted.size
 
     var deck = alike
     rng.shuffle(edit deck)

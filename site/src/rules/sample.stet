@@ -118,11 +118,5 @@ pub proof fn no_review_is_dealt_twice(sample: Sample, earlier: Size, later: Size
   require earlier < later < sample.cards.size
   claim sample.cards[earlier].place != sample.cards[later].place
 
-  group = sample.cards[earlier].place.group
   prove sample.cards[..later] == sample.cards[..earlier + 1] + sample.cards[earlier + 1..later]
-  count_join(
-    sample.cards[..earlier + 1],
-    sample.cards[earlier + 1..later],
-    card => card.place.group == group,
-  )
 }
