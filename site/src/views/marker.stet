@@ -54,6 +54,18 @@ pub fn run_shortcut(source: Source, marking: Marking) {
   }
 }
 
+// Says what a half-made mark still needs.
+pub fn next_step(source: Source) -> Text {
+  draft = drafts.of(source)
+  if draft.feature is none { return "Now highlight the feature, or press Clear." }
+  if draft.judgment is none {
+    return "Now highlight the words that judge it, or press Clear."
+  }
+
+  if finished_mark(source, :praise) is none { return "Give it a topic, or press Clear." }
+  "Finish this mark with Praise or Complaint, or press Clear."
+}
+
 pub view Marker(source: Source) {
   live review = store.study.review_at(store.study.place_of(source))
   live marks = store.study.marks_from(source)

@@ -32,10 +32,11 @@ test "a mark needs a feature, a judgment and a topic" {
   tab = open_review()
   tab.click(word("art"))
   expect tab.is_disabled("Praise")
+  expect tab.is_visible("Now highlight the words that judge it, or press Clear.")
   tab.click(word("lovely"))
   expect tab.is_enabled("Praise")
   tab.type("Topic", "  ")
-  expect tab.is_disabled("Praise")
+  expect tab.is_disabled("Praise") and tab.is_visible("Give it a topic, or press Clear.")
 }
 
 test "words that were filed under a topic are filed there next time" {

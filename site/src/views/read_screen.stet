@@ -8,7 +8,7 @@ import ../rules/coverage { unknown_groups }
 import ../rules/figures
 import ../screens
 import ../store
-import ./marker { Marker, run_shortcut }
+import ./marker { Marker, next_step, run_shortcut }
 import ./mosaic { Mosaic }
 import ./range_bar { BarList, Bar }
 
@@ -109,7 +109,7 @@ view Moves() {
     if @card < @dealt_count {
       <small class="muted" role="status">
         if @is_half_marked {
-          "Finish this mark with Praise or Complaint, or clear it."
+          "{next_step(:dealt(@card))}"
         } else if @card < @read_count {
           "This one is counted, so changes count at once. "
           <button class="link" on.click={@revisited = none}>"Return to my place"</button>

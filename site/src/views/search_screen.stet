@@ -10,7 +10,7 @@ import ../rules/matches { split_at_matches }
 import ../rules/names { in_order, version_name }
 import ../rules/sample { Place }
 import ../store
-import ./marker { Marker, run_shortcut }
+import ./marker { Marker, next_step, run_shortcut }
 import ./tags { Rating, ThemeTag }
 
 data Row { place: Place, text: Text, stars: Stars, version: Text }
@@ -116,7 +116,7 @@ view QuoteDialog(place: Place, on.close) {
     <Marker source={:searched(place)}/>
     <footer>
       if @is_half_marked {
-        <small class="muted">"Finish this mark with Praise or Complaint, or clear it."</small>
+        <small class="muted">{next_step(:searched(place))}</small>
       }
       <button class="primary" disabled={@is_half_marked} on.click={on.close()}>"Done"</button>
     </footer>
