@@ -45,8 +45,12 @@ pub fn estimate(tallies: [Tally]) -> Estimate? {
   most = (population - unknown - read + hits) * per_review
   (low_share, high_share) = interval.of(tallies)
   known = F64((population - unknown) * per_review)
-  low = (low_share * known).floor().to_int_clamped(least, likely)
-  high = (high_share * known).ceil().to_int_clamped(likely, most) + unknown * per_review
+  lowest = (low_share * known).floor().to_int_clamped(least, likely)
+  highest = (high_share * known).ceil().to_int_clamped(likely, most)
+
+  // The truth is a whole number of reviews, so a range that stopped at 7.9 would rule out 8.
+  low = lowest / per_review * per_review
+  high = (highest.ceil_div(per_review) + unknown) * per_review
   Estimate { population, unknown, read, hits, likely, low, high }
 }
 

@@ -78,3 +78,32 @@ test "the range holds the truth in at least 95% of samples, even for awkward lau
   expect times_covered([(200, 60, 120), (4000, 10, 200)]) >= 950
   expect times_covered([(30, 27, 12), (20, 18, 3)]) >= 950
 }
+
+test "the range allows for the last unread review, whatever the others said" {
+  unseen = estimate_of([tally(40, 39, 0)])
+  expect (unseen.low, unseen.high) == (0, 1000)
+  seen = estimate_of([tally(40, 39, 7)])
+  expect (seen.low, seen.high) == (7000, 8000)
+}
+
+// Returns the number of ways to pick `count` things out of `all`.
+fn ways(all: Int, count: Int) -> Int {
+  var product = 1
+  for taken in 0..count { product = product * (all - taken) / (taken + 1) }
+  product
+}
+
+// This counts every possible sample, so it leaves nothing to luck.
+test "in any group of up to 40, the range holds the truth for at least 95% of the samples" {
+  for size in 1..=40 {
+    for read in 1..=size {
+      ranges = List.filled_by(read + 1, hits => estimate_of([tally(size, read, hits)]))
+      for truth in 0..=size {
+        covered = ranges
+          .filter(it => it.low <= truth * per_review <= it.high)
+          .sum(it => ways(truth, it.hits) * ways(size - truth, read - it.hits))
+        expect 100 * covered >= 95 * ways(size, read)
+      }
+    }
+  }
+}
