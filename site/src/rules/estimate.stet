@@ -26,16 +26,32 @@ pub fn Tally.is_unknown(self) -> Bool { @read == 0 }
 pub fn estimate(tallies: [Tally]) -> Estimate? {
   claim (result is none) == every tally in tallies { tally.read == 0 }
   claim if result is some(it) { is_weighted_by_size(it, tallies) and is_within_the_facts(it) }
+  claim if result is some(it) { it.low % 1000 == 0 and it.high % 1000 == 0 }
+  claim if result is some(it) {
+    every tally in tallies { allows_for_the_next_review(it, tally) }
+  }
+
+  // A range of no width is called an exact count, so there's none while any review is unread.
+  claim if result is some(it) { (it.low == it.high) == (it.read == it.population) }
 
   var population = 0, unknown = 0, read = 0, hits = 0, likely = 0
-  for tally in tallies {
-    invariant hits * per_review <= likely <= (population - unknown - read + hits) * per_review
+
+  // These are the furthest that reading one more review could move `likely`.
+  var fall = 0, rise = 0
+  for at, tally in tallies {
+    invariant 0 <= fall <= likely - hits * per_review
+    invariant 0 <= rise <= (population - unknown - read + hits) * per_review - likely
+    invariant read + unknown == population or fall + rise > 0
+    invariant every done in tallies[..at] { fall_of(done) <= fall and rise_of(done) <= rise }
 
     population += tally.size
     read += tally.read
     hits += tally.hits
     likely += likely_part(tally)
     if tally.is_unknown() { unknown += tally.size }
+
+    (down, up) = swing(tally)
+    (fall, rise) = (max(fall, down), max(rise, up))
   }
 
   if read == 0 { return none }
@@ -45,8 +61,8 @@ pub fn estimate(tallies: [Tally]) -> Estimate? {
   most = (population - unknown - read + hits) * per_review
   (low_share, high_share) = interval.of(tallies)
   known = F64((population - unknown) * per_review)
-  lowest = (low_share * known).floor().to_int_clamped(least, likely)
-  highest = (high_share * known).ceil().to_int_clamped(likely, most)
+  lowest = (low_share * known).floor().to_int_clamped(least, likely - fall)
+  highest = (high_share * known).ceil().to_int_clamped(likely + rise, most)
 
   // The truth is a whole number of reviews, so a range that stopped at 7.9 would rule out 8.
   low = lowest / per_review * per_review
@@ -59,6 +75,21 @@ pub fn likely_part(tally: Tally) -> Int {
   claim tally.hits * per_review <= result <= (tally.size - tally.read + tally.hits) * per_review
 
   if tally.is_unknown() { 0 } else { tally.size * tally.hits * per_review / tally.read }
+}
+
+// Returns how far down and up one more review from a known group could move its likely part.
+fn swing(tally: Tally) -> (Int, Int) {
+  claim result.0 == fall_of(tally) and result.1 == rise_of(tally)
+  claim 0 <= result.0 <= likely_part(tally) - tally.hits * per_review
+  claim tally.read == 0
+    or 0 <= result.1 <= (tally.size - tally.read + tally.hits) * per_review - likely_part(tally)
+  claim if 0 < tally.read < tally.size { result.0 + result.1 > 0 } else { result == (0, 0) }
+
+  part = likely_part(tally)
+  if tally.is_unknown() or tally.read == tally.size { return (0, 0) }
+  missed = Tally { ..tally, read: tally.read + 1 }
+  hit = Tally { ..missed, hits: tally.hits + 1 }
+  (part - likely_part(missed), likely_part(hit) - part)
 }
 
 // Each group's rate in the sample is multiplied by the group's true size, and a group with nothing
@@ -81,4 +112,23 @@ pub spec fn is_within_the_facts(it: Estimate) -> Bool {
   1000 * it.hits <= it.low <= it.likely
     and it.likely + 1000 * it.unknown <= it.high
     and it.high <= 1000 * (it.population - (it.read - it.hits))
+}
+
+// Whether or not the next review from this group has the theme, the estimate stays in the range.
+// For a group with nothing read, that follows from `is_within_the_facts`.
+spec fn allows_for_the_next_review(it: Estimate, tally: Tally) -> Bool {
+  it.low <= it.likely - fall_of(tally) and it.likely + rise_of(tally) <= it.high
+}
+
+spec fn fall_of(tally: Tally) -> Int {
+  opaque
+  if tally.read == 0 or tally.read == tally.size { return 0 }
+  1000 * tally.hits * tally.size / tally.read - 1000 * tally.hits * tally.size / (tally.read + 1)
+}
+
+spec fn rise_of(tally: Tally) -> Int {
+  opaque
+  if tally.read == 0 or tally.read == tally.size { return 0 }
+  1000 * (tally.hits + 1) * tally.size / (tally.read + 1)
+    - 1000 * tally.hits * tally.size / tally.read
 }
