@@ -48,10 +48,16 @@ pub fn shuffled_groups(
     every earlier in 0..later { result[earlier].label != result[later].label }
   }
 
+  claim result.sum(group => group.deck.size) == reviews.size
+  claim every group in result { group.deck.size > 0 }
+
   sorted = reviews.group_by(it => label_of(it, grouping, batch))
+  proof sum_by_groups(reviews, it => label_of(it, grouping, batch), sorted, _ => 1)
+  prove sorted.values().sum(deck => deck.size) == reviews.size
   var rng = random.new(seed), groups = List<Group>()
   for label, alike in sorted {
     invariant groups.map(it => it.label) == sorted.keys()[..groups.size]
+    invariant groups.sum(it => it.deck.size) == sorted.values()[..groups.size].sum(it => it.size)
 
     var deck = alike
     rng.shuffle(edit deck)

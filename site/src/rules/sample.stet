@@ -43,6 +43,14 @@ pub fn Sample.add_groups(edit self, sizes: [Size]) {
   @sizes.extend(sizes)
 }
 
+// Nothing has changed, except that some unmarked cards may have been added at the end.
+pub spec fn Sample.has_only_dealt_since(self, before: Sample) -> Bool {
+  @sizes == before.sizes
+    and @read_count == before.read_count
+    and before.cards.is_prefix_of(@cards)
+    and every at in before.cards.size..@cards.size { @cards[at].marks.is_empty() }
+}
+
 // Deals the top review of a group's deck, unless there are none left.
 pub fn Sample.deal_from(edit self, group: Size) {
   require group < @sizes.size
@@ -62,11 +70,33 @@ pub fn Sample.deal_from(edit self, group: Size) {
 
 // Deals `count` more cards, or as many as are left.
 pub fn Sample.deal(edit self, count: Size) {
-  claim @sizes == old @sizes and @read_cards() == (old self).read_cards()
+  claim @has_only_dealt_since(old self)
+  claim @cards.size == min(old @cards.size + count, @sizes.sum())
 
-  for _ in 0..count {
+  for done in 0..count {
+    invariant @cards.size == old @cards.size + done
+
+    proof cards_against_reviews(@cards, @sizes)
     dealt = List.filled_by(@sizes.size, group => count_from(@cards, group))
     @deal_from(neediest(@sizes, dealt) else return)
+  }
+
+  proof cards_against_reviews(@cards, @sizes)
+}
+
+// These groups have no more cards than reviews, and just as many once they've all been dealt out.
+proof fn cards_against_reviews(cards: [Card], sizes: [Size]) {
+  require every group in 0..sizes.size { count_from(cards, group) <= sizes[group] }
+
+  spec in_groups = cards.count(card => card.place.group < sizes.size)
+  claim in_groups <= sizes.sum()
+  claim (in_groups == sizes.sum())
+    == every group in 0..sizes.size { count_from(cards, group) == sizes[group] }
+
+  if sizes.size > 0 {
+    last = sizes.size - 1
+    cards_against_reviews(cards, sizes[..last])
+    prove in_groups == cards.count(card => card.place.group < last) + count_from(cards, last)
   }
 }
 

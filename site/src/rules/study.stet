@@ -1,7 +1,7 @@
 // A study is all that the page knows about one launch.
 import ./groups { Group, Grouping, Review, shuffled_groups }
 import ./marks { Mark, Theme }
-import ./sample { Place, Sample }
+import ./sample { Place, Sample, count_from }
 
 // How the reader came to a review: as a card of the sample, or by searching for it.
 pub type Source = dealt(card: Size) | searched(Place)
@@ -16,6 +16,16 @@ pub type Study {
 }
   // The sizes that weight the estimates are the groups' true sizes.
   claim @sample.sizes == @groups.map(group => group.deck.size)
+  // No change, now or in future, reshuffles a deck, takes back a card or finishes two at once.
+  claim every method { follows(old self, self) }
+
+spec fn follows(before: Study, after: Study) -> Bool {
+  (was, now) = (before.sample, after.sample)
+  before.groups.is_prefix_of(after.groups)
+    and was.cards.size <= now.cards.size
+    and (every at in 0..was.cards.size { now.cards[at].place == was.cards[at].place })
+    and was.read_count <= now.read_count <= was.read_count + 1
+}
 
 pub fn Study.new(grouping: Grouping) -> Study { Study { grouping } }
 
@@ -37,21 +47,43 @@ pub fn Study.add_batch(edit self, reviews: [Review], seed: Int) {
   claim @groups
     == old @groups + shuffled_groups(reviews, @grouping, (old self).batch_count() + 1, seed)
   claim @sample.cards == old @sample.cards and @sample.read_count == old @sample.read_count
+  claim @sample.sizes.sum() == old @sample.sizes.sum() + reviews.size
+  claim @grouping == old @grouping and identical(@clippings, old @clippings)
 
   added = shuffled_groups(reviews, @grouping, @batch_count() + 1, seed)
   @sample.add_groups(added.map(group => group.deck.size))
   @groups.extend(added)
 }
 
-pub fn Study.deal(edit self, count: Size) { @sample.deal(count) }
+pub fn Study.deal(edit self, count: Size) {
+  claim identical(self, Study { ..old self, sample: @sample })
+  claim @sample.has_only_dealt_since(old @sample)
+  claim @sample.cards.size == min(old @sample.cards.size + count, @sample.sizes.sum())
+
+  @sample.deal(count)
+}
 
 pub fn Study.deal_from(edit self, group: Size, count: Size) {
   require group < @groups.size
+  spec before = old @sample.cards
+  claim identical(self, Study { ..old self, sample: @sample })
+  claim @sample.has_only_dealt_since(old @sample)
+  claim @sample.cards.size
+    == before.size + min(count, @groups[group].deck.size - count_from(before, group))
+  claim every at in before.size..@sample.cards.size { @sample.cards[at].place.group == group }
 
   for _ in 0..count { @sample.deal_from(group) }
 }
 
-pub fn Study.finish(edit self, card: Int) { @sample.finish(card) }
+// Only the next card can be finished, and then it alone is counted.
+pub fn Study.finish(edit self, card: Int) {
+  spec is_next = card == old @sample.read_count and card < old @sample.cards.size
+  claim identical(self, Study { ..old self, sample: @sample })
+  claim @sample.cards == old @sample.cards
+  claim @sample.read_count == old @sample.read_count + if is_next { 1 } else { 0 }
+
+  @sample.finish(card)
+}
 
 pub fn Study.marks_from(self, source: Source) -> List<Mark> {
   match source {
