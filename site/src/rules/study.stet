@@ -86,16 +86,46 @@ pub fn Study.finish(edit self, card: Int) {
 }
 
 pub fn Study.marks_from(self, source: Source) -> List<Mark> {
+  claim result == marks_of(self, source)
+
   match source {
     :dealt(card) => @sample.cards[card].marks
     :searched(place) => @clippings.get(place) else []
   }
 }
 
+// A card never shows what was marked on the same review after a search.
+spec fn marks_of(study: Study, source: Source) -> [Mark] {
+  match source {
+    :dealt(card) => study.sample.cards[card].marks
+    :searched(place) => study.clippings.get(place) else []
+  }
+}
+
+// Nothing differs but one review's marks. If it was searched for, the sample is just as it was.
+spec fn differs_only_at(source: Source, before: Study, after: Study) -> Bool {
+  differs_only_in_marks(before, after) and match source {
+    :dealt(card) => identical(after.clippings, before.clippings)
+      and every at in 0..after.sample.cards.size {
+        at == card or after.sample.cards[at] == before.sample.cards[at]
+      }
+    :searched(place) => identical(after.sample, before.sample) and every other: Place {
+      other == place or after.clippings.get(other) == before.clippings.get(other)
+    }
+  }
+}
+
+// `follows` adds that each card is still the same review.
+spec fn differs_only_in_marks(before: Study, after: Study) -> Bool {
+  after.grouping == before.grouping
+    and after.groups == before.groups
+    and after.sample.cards.size == before.sample.cards.size
+    and after.sample.read_count == before.sample.read_count
+}
+
 fn Study.set_marks(edit self, source: Source, take marks: List<Mark>) {
-  // Nothing that's done to a review that was searched for reaches the sample.
-  claim if source is :searched(_) { identical(@sample, old @sample) }
-  claim @marks_from(source) == old marks
+  claim differs_only_at(source, old self, self)
+  claim marks_of(self, source) == old marks
 
   match source {
     :dealt(card) => @sample.set_marks(card, marks)
@@ -105,26 +135,45 @@ fn Study.set_marks(edit self, source: Source, take marks: List<Mark>) {
 
 // Making the same mark twice adds it once.
 pub fn Study.add_mark(edit self, source: Source, mark: Mark) {
-  claim if source is :searched(_) { identical(@sample, old @sample) }
-  claim @marks_from(source).has(mark)
+  spec earlier = marks_of(old self, source)
+  claim differs_only_at(source, old self, self)
+  claim marks_of(self, source) == if earlier.has(mark) { earlier } else { earlier + [mark] }
 
   marks = @marks_from(source)
   if not marks.has(mark) { @set_marks(source, marks + [mark]) }
 }
 
 pub fn Study.remove_mark(edit self, source: Source, mark: Mark) {
-  claim if source is :searched(_) { identical(@sample, old @sample) }
+  claim differs_only_at(source, old self, self)
+  claim marks_of(self, source) == marks_of(old self, source).filter(other => other != mark)
 
   @set_marks(source, @marks_from(source).filter(other => other != mark))
 }
 
 // If `to` is already a topic, this merges the two.
 pub fn Study.rename_topic(edit self, from: Str, to: Str) {
+  claim differs_only_in_marks(old self, self)
+  claim every at in 0..@sample.cards.size {
+    is_refiled((old @sample.cards)[at].marks, @sample.cards[at].marks, from, to)
+  }
+
+  claim @clippings.keys() == old @clippings.keys()
+  claim every place, marks in old @clippings { is_refiled(marks, @clippings[place], from, to) }
+
   for card in 0..@sample.cards.size {
     @sample.set_marks(card, refiled(@sample.cards[card].marks, from, to))
   }
 
   for _, edit marks in @clippings { marks = refiled(marks, from, to) }
+}
+
+// Every mark keeps its words and its verdict, and only those of that one topic move.
+spec fn is_refiled(before: [Mark], after: [Mark], from: Str, to: Str) -> Bool {
+  after.size == before.size and every at, was in before {
+    now = after[at]
+    (now.feature, now.judgment, now.theme.verdict) == (was.feature, was.judgment, was.theme.verdict)
+      and if was.theme.topic == from { now.theme.topic == to } else { now == was }
+  }
 }
 
 fn refiled(marks: [Mark], from: Str, to: Str) -> List<Mark> {
