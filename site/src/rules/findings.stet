@@ -37,19 +37,55 @@ pub fn finding(sample: Sample, theme: Theme) -> Finding? {
   Finding { theme, tallies, overall }
 }
 
+pub spec fn was_read(sample: Sample, theme: Theme) -> Bool {
+  any card in sample.cards[..sample.read_count] {
+    any mark in card.marks { mark.theme == theme }
+  }
+}
+
 // Returns a finding for each theme in the cards that have been read, the most common first.
 pub fn findings_of(sample: Sample) -> List<Finding> {
   claim every it in result { finding(sample, it.theme) == it }
+
+  // Every theme that was marked on a finished card is listed once, and no other is.
+  claim every theme: Theme {
+    was_read(sample, theme) == any it in result { it.theme == theme }
+  }
+
+  claim every later in 0..result.size {
+    every earlier in 0..later { result[earlier].theme != result[later].theme }
+  }
+
+  claim every at in 1..result.size { result[at - 1].overall.likely >= result[at].overall.likely }
+
+  themes = themes_read(sample)
+  var found = List<Finding>()
+  for theme in themes {
+    invariant every it in found { themes.has(it.theme) and not _rest.has(it.theme) }
+    invariant every done in themes {
+      _rest.has(done) or any it in found { it.theme == done }
+    }
+
+    invariant every later in 0..found.size {
+      every earlier in 0..later { found[earlier].theme != found[later].theme }
+    }
+
+    found.push(finding(sample, theme) else continue)
+  }
+
+  found.sort_by(it => (-it.overall.likely, it.theme.topic[..]))
+  found
+}
+
+fn themes_read(sample: Sample) -> Set<Theme> {
+  claim every theme: Theme { result.has(theme) == was_read(sample, theme) }
 
   var themes = Set<Theme>()
   for card in sample.read_cards() {
     for mark in card.marks { themes.add(mark.theme) }
   }
 
-  var found = List<Finding>()
-  for theme in themes { found.push(finding(sample, theme) else continue) }
-  found.sort_by(it => (-it.overall.likely, it.theme.topic[..]))
-  found
+  themes
 }
 
 // Returns the estimate for just some of the groups, or none if they're all unknown.

@@ -14,6 +14,13 @@ test "one review can praise and complain, and counts once for each" {
   expect counts(study) == [("Art", 90), ("Crashes", 10)]
 }
 
+test "a complaint is listed even if it's never a card's first mark" {
+  var study = study_of(alike(10, 3))
+  read_from(edit study, 0, [mark(art), mark(crashes)])
+  read_from(edit study, 0, [mark(art)])
+  expect counts(study) == [("Art", 10), ("Crashes", 5)]
+}
+
 test "praise for a topic isn't a complaint about it" {
   var study = study_of(alike(30, 3))
   read_from(edit study, 0, [mark(art)])
