@@ -87,8 +87,3 @@ fn themes_read(sample: Sample) -> Set<Theme> {
 
   themes
 }
-
-// Returns the estimate for just some of the groups, or none if they're all unknown.
-pub fn Finding.among(self, groups: [Size]) -> Estimate? {
-  estimate(groups.map(group => @tallies[group]))
-}

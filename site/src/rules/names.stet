@@ -5,6 +5,8 @@ import ./groups { Group, Label }
 pub data Band { key name: Text, groups: List<Size>, size: Int }
 
 pub fn version_name(version: Str?) -> Text {
+  claim if version is some(given) and not given.is_empty() { result == given }
+
   name = version else return "All versions"
   if name.is_empty() { "No version" } else { name }
 }
@@ -25,9 +27,17 @@ fn version_key(version: Str?) -> List<Int> {
     .map(part => part.to_int() else -1)
 }
 
+pub fn positions(groups: [Group]) -> List<Size> {
+  claim result.size == groups.size and every at in 0..groups.size { result[at] == at }
+
+  List.filled_by(groups.size, at => Size(at))
+}
+
 // Returns the groups' positions, from the oldest version to the newest and then by stars.
 pub fn in_order(groups: [Group]) -> List<Size> {
-  List.filled_by(groups.size, at => Size(at)).sorted_by(at => {
+  claim is_permutation(result, positions(groups))
+
+  positions(groups).sorted_by(at => {
     label = groups[at].label
     (version_key(label.version), version_name(label.version), label.batch, label.stars)
   })
@@ -46,5 +56,16 @@ pub fn by_release(groups: [Group]) -> List<Band> { bands(groups, release_name) }
 
 // There's a band for each version, whichever batches it came in.
 pub fn by_version(groups: [Group]) -> List<Band> {
+  claim every band in result {
+    is_permutation(
+      band.groups,
+      positions(groups).filter(at => version_name(groups[at].label.version) == band.name),
+    )
+  }
+
+  claim every group in groups {
+    any band in result { band.name == version_name(group.label.version) }
+  }
+
   bands(groups, label => version_name(label.version))
 }

@@ -1,8 +1,8 @@
 // One theme: how common it is, and where it comes from.
 import ../rules/figures
 import ../rules/findings { Finding }
-import ../rules/names { by_version }
 import ../rules/quotes
+import ../rules/versions { shares_by_version }
 import ../store
 import ./mosaic { Mosaic }
 import ./quote_list { QuoteList }
@@ -15,8 +15,8 @@ const quotes_shown = 3
 // `on.renamed` is given the topic's new name.
 pub view ThemeDetail(finding: Finding, on.renamed: Text) {
   var is_renaming = false
-  live versions = by_version(store.study.groups)
-    .map(band => Bar { name: band.name, estimate: finding.among(band.groups) })
+  live versions = shares_by_version(store.study, finding.theme)
+    .map(share => Bar { name: share.name, estimate: share.estimate })
 
   <article class="card detail {finding.theme.verdict.name}" aria-label="Details">
     <header id="detail-title">
