@@ -1,8 +1,8 @@
 // What's handed to the team. The preview and both exports are made from one Report.
-import ./coverage { Coverage, describe_unknown, unknown_groups }
+import ./coverage { Coverage, describe_unknown, lists_the_unknown, unknown_groups }
 import ./estimate { Estimate }
 import ./figures
-import ./findings { findings_of }
+import ./findings { Finding, findings_of, was_read }
 import ./marks { Theme, Verdict }
 import ./quotes { Quote }
 import ./study { Study }
@@ -19,6 +19,17 @@ pub data Report {
 }
 
 pub fn report_of(study: Study, quotes_each: Size, with_searched: Bool) -> Report {
+  claim result.population == study.groups.sum(group => group.deck.size)
+  claim result.read == study.sample.read_count and result.group_count == study.groups.size
+  claim lists_the_unknown(result.unknown, study)
+
+  // The sample's findings come first, each with its own estimate. Whatever a search adds after them
+  // is another theme, and has no estimate.
+  claim has_the_figures(result.entries, findings_of(study.sample))
+  claim every entry in result.entries {
+    (entry.estimate is not none) == was_read(study.sample, entry.theme)
+  }
+
   var entries = findings_of(study.sample).map(it => Entry {
     theme: it.theme,
     estimate: it.overall,
@@ -32,6 +43,16 @@ pub fn report_of(study: Study, quotes_each: Size, with_searched: Bool) -> Report
     group_count: study.groups.size,
     unknown: unknown_groups(study),
     entries,
+  }
+}
+
+spec fn has_the_figures(entries: [Entry], found: [Finding]) -> Bool {
+  found.size <= entries.size and every at, entry in entries {
+    if at < found.size {
+      entry.theme == found[at].theme and entry.estimate == found[at].overall
+    } else {
+      entry.estimate is none and every it in found { it.theme != entry.theme }
+    }
   }
 }
 
