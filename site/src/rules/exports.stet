@@ -7,22 +7,51 @@ import ./names { version_name }
 import ./report { Entry, Report }
 
 pub fn markdown(report: Report) -> Text {
-  var blocks: List<Text> = ["# What players are saying", report.method()]
-  if report.caveat() is some(caveat) { blocks.push(escaped(caveat)) }
-  for verdict in Verdict.all {
-    entries = report.entries_of(verdict)
-    if not entries.is_empty() { blocks.push("## {verdict.plural}") }
-    for entry in entries {
-      blocks.push("### {escaped(entry.theme.topic)}")
-      blocks.push(entry.summary())
-      for quote in entry.quotes {
-        source = "{quote.stars}★, {escaped(version_name(quote.version))}, {quote.origin.label}"
-        blocks.push("> “{escaped(quote.text())}” ({source})")
-      }
-    }
+  claim every entry in report.entries { has_figures_under_heading(result, entry) }
+  claim if report.caveat() is some(caveat) { result.contains(paragraph(caveat)) }
+
+  preamble(report) + section(report, :complaint) + section(report, :praise)
+}
+
+fn preamble(report: Report) -> Text {
+  claim if report.caveat() is some(caveat) { result.contains(paragraph(caveat)) }
+
+  opening = "# What players are saying\n\n{report.method()}\n"
+  caveat = report.caveat() else return opening
+  opening + paragraph(caveat)
+}
+
+fn paragraph(text: Str) -> Text { "\n{escaped(text)}\n" }
+
+spec fn has_figures_under_heading(text: Str, entry: Entry) -> Bool {
+  text.contains("\n### {escaped(entry.theme.topic)}\n\n{entry.summary()}\n")
+}
+
+fn section(report: Report, verdict: Verdict) -> Text {
+  claim every entry in report.entries_of(verdict) { has_figures_under_heading(result, entry) }
+
+  entries = report.entries_of(verdict)
+  if entries.is_empty() { return "" }
+
+  var text = "\n## {verdict.plural}\n"
+  for at, entry in entries {
+    invariant every done in entries[..at] { has_figures_under_heading(text, done) }
+
+    text += subsection(entry)
   }
 
-  blocks.join("\n\n") + "\n"
+  text
+}
+
+fn subsection(entry: Entry) -> Text {
+  claim has_figures_under_heading(result, entry)
+
+  quotes = entry.quotes.map(quote => {
+    source = "{quote.stars}★, {escaped(version_name(quote.version))}, {quote.origin.label}"
+    "\n> “{escaped(quote.text())}” ({source})\n"
+  })
+
+  "\n### {escaped(entry.theme.topic)}\n\n{entry.summary()}\n" + quotes.join("")
 }
 
 // Strangers write the reviews, so their text mustn't be able to start a heading, a link or a tag.
@@ -56,21 +85,59 @@ pub fn spreadsheet(report: Report) -> Text {
   }))
 
   sheet.write_row(headings)
-  for verdict in Verdict.all {
-    for entry in report.entries_of(verdict) {
-      for quote in entry.quotes {
-        about_quote: List<Text> = [quote.origin.label, "{quote.stars}", quote.version, quote.text()]
-        sheet.write_row(theme_cells(entry) + about_quote)
-      }
-    }
-  }
+  for row in rows_of(report) { sheet.write_row(row) }
 
   // Excel needs this mark to read the file as UTF-8.
   "\u{feff}{sheet.take_text()}"
+}
+
+fn rows_of(report: Report) -> List<List<Text>> {
+  claim every row in result {
+    any entry in report.entries { has_figures_of(row, entry) }
+  }
+
+  claim every entry in report.entries {
+    entry.quotes.is_empty() or any row in result { has_figures_of(row, entry) }
+  }
+
+  entries = report.entries_of(:complaint) + report.entries_of(:praise)
+  var rows = List<List<Text>>()
+  for at, entry in entries {
+    invariant every done in entries[..at] {
+      done.quotes.is_empty() or any row in rows { has_figures_of(row, done) }
+    }
+
+    more = rows_for(entry)
+    prove entry.quotes.is_empty() or has_figures_of(more[0], entry)
+    rows += more
+  }
+
+  rows
+}
+
+fn rows_for(entry: Entry) -> List<List<Text>> {
+  claim result.size == entry.quotes.size and every row in result { has_figures_of(row, entry) }
+
+  entry.quotes.map(quote => {
+    about_quote: List<Text> = [quote.origin.label, "{quote.stars}", quote.version, quote.text()]
+    theme_cells(entry) + about_quote
+  })
 }
 
 fn theme_cells(entry: Entry) -> List<Text> {
   (verdict, topic) = (entry.theme.verdict.label, entry.theme.topic)
   it = entry.estimate else return [verdict, topic, "no estimate", "", ""]
   [verdict, topic, figures.share(it), figures.range(it), "{it.unknown}"]
+}
+
+spec fn has_figures_of(row: [Text], entry: Entry) -> Bool {
+  opaque
+  row.size == headings.size
+    and row[0] == entry.theme.verdict.label
+    and row[1] == entry.theme.topic
+    and match entry.estimate {
+      some(it) =>
+        row[2] == figures.share(it) and row[3] == figures.range(it) and row[4] == "{it.unknown}"
+      none => row[2] == "no estimate" and row[3] == "" and row[4] == ""
+    }
 }

@@ -3,6 +3,12 @@ import ./estimate { Estimate, per_review }
 
 pub fn percent(part: Int, whole: Int) -> Text {
   require 0 <= part <= whole and whole > 0
+  claim (result == "0%") == (part == 0) and (result == "100%") == (part == whole)
+  claim if whole <= 200 * part < 199 * whole {
+    any it in 1..100 {
+      result == "{it}%" and (200 * part - 2 * it * whole).abs() <= whole
+    }
+  }
 
   nearest = (200 * part + whole) / (2 * whole)
   if nearest == 0 and part > 0 { return "<1%" }
@@ -12,19 +18,26 @@ pub fn percent(part: Int, whole: Int) -> Text {
 
 pub fn reviews(count: Int) -> Text { count.with_noun("review", "reviews") }
 
-pub fn share(it: Estimate) -> Text { percent(it.likely, it.population * per_review) }
+pub fn share(it: Estimate) -> Text {
+  claim result == percent(it.likely, 1000 * it.population)
+
+  percent(it.likely, it.population * per_review)
+}
 
 // A range is rounded outward, so it never looks tighter than it is.
 pub fn range_in_percent(it: Estimate) -> (Int, Int) {
   require it.population > 0
-  claim result.0 * it.population * 1000 <= 100 * it.low
-  claim result.1 * it.population * 1000 >= 100 * it.high
+  claim result.0 * it.population * 1000 <= 100 * it.low < (result.0 + 1) * it.population * 1000
+  claim result.1 * it.population * 1000 >= 100 * it.high > (result.1 - 1) * it.population * 1000
 
   whole = it.population * per_review
   ((100 * it.low).floor_div(whole), (100 * it.high).ceil_div(whole))
 }
 
 pub fn range(it: Estimate) -> Text {
+  claim (result == "exact") == (it.low == it.high)
+  claim it.low == it.high or result == "{range_in_percent(it).0}–{range_in_percent(it).1}%"
+
   if it.low == it.high { return "exact" }
   (low, high) = range_in_percent(it)
   "{low}–{high}%"

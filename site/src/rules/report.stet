@@ -80,12 +80,22 @@ pub fn Report.method(self) -> Text {
 
 // Returns none if something has been read in every group.
 pub fn Report.caveat(self) -> Text? {
+  claim (result is none) == @unknown.is_empty()
+
   if @unknown.is_empty() { return none }
   names = @unknown.map(group => group.name).join(", ")
   "{describe_unknown(@unknown, @population)} These are unknown: {names}. The shares add nothing for them, and the ranges allow for anything in them."
 }
 
 pub fn Entry.summary(self) -> Text {
+  claim match @estimate {
+    none => result.starts_with("No estimate")
+    some(it) if it.low == it.high => result.starts_with("{figures.share(it)} of all reviews")
+    some(it) => result.starts_with("About {figures.share(it)} of all reviews")
+      and result.contains("(95% range {figures.range(it)})")
+      and (it.unknown <= 0 or result.contains(", plus any in unknown groups"))
+  }
+
   it = @estimate else return "No estimate, since it was only found by searching."
   seen = "Seen in {it.hits} of the {it.read} read."
   if it.low == it.high {
