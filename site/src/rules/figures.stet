@@ -45,7 +45,10 @@ pub fn range(it: Estimate) -> Text {
 
 // An estimate is given to two figures, since any more would only look precise.
 pub fn likely_count(it: Estimate) -> Int {
+  claim result <= it.population - it.unknown
+
   var step = 1
   while it.low != it.high and it.likely >= 100 * step * per_review { step *= 10 }
-  (it.likely + step * per_review / 2) / (step * per_review) * step
+  rounded = (it.likely + step * per_review / 2) / (step * per_review) * step
+  min(rounded, it.population - it.unknown)
 }

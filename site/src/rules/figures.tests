@@ -32,3 +32,18 @@ test "a count is rounded to two figures, unless it's exact" {
   expect likely_count(it) == 1300
   expect likely_count(Estimate { ..it, low: it.likely, high: it.likely }) == 1268
 }
+
+test "rounding never gives more reviews than there are" {
+  it = Estimate {
+    population: 996,
+    unknown: 0,
+    read: 9,
+    hits: 9,
+    likely: 996_000,
+    low: 600_000,
+    high: 996_000,
+  }
+
+  expect likely_count(it) == 996
+  expect likely_count(Estimate { ..it, population: 1096, unknown: 100, high: 1_096_000 }) == 996
+}
