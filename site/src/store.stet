@@ -7,7 +7,7 @@ import ./rules/findings { findings_of }
 import ./rules/groups { Grouping, Review }
 import ./rules/marks { Mark }
 import ./rules/study { Decks, Source, Study, Work }
-import ./rules/topics
+import ./rules/topics { Vocabulary }
 
 type Part = decks(Decks) | work(Work) | example_flag
 Part is Json
@@ -21,8 +21,7 @@ live shelf = storage.records<Part>("study", on.outside_change: load())
 pub var study = Study(:version_and_stars)
 pub var is_example = false
 pub live findings = findings_of(@study.sample)
-pub live filings = topics.filings(@study)
-pub live known_topics = topics.topics_in(@filings)
+pub live vocabulary = Vocabulary(@study)
 pub var is_loading = true
 
 // This goes up whenever the study is swapped for another, such as one that another tab has saved.

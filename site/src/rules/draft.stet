@@ -1,5 +1,6 @@
 // A mark that's being made. The feature comes first, and then the words that judge it.
 import ./marks { Span }
+import ./words { words_at }
 
 pub table Pen | label: Str {
   feature     | "Feature"
@@ -21,6 +22,10 @@ pub fn Draft.span_of(self, pen: Pen) -> Span? {
     :feature => @feature
     :judgment => @judgment
   }
+}
+
+pub fn Draft.words_of(self, pen: Pen, text: Str) -> Text {
+  words_at(text, @span_of(pen) else return "")
 }
 
 // Replaces what the pen has highlighted, and picks up the other pen if that has yet to be used.

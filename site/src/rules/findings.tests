@@ -67,7 +67,11 @@ test "a review that had both of two merged topics counts once" {
 
   for _ in 0..2 { read_from(edit study, 0, []) }
   study.add_mark(:searched(Place { group: 0, depth: 9 }), mark(freezes))
+  study.add_mark(
+    :searched(Place { group: 0, depth: 8 }),
+    mark(Theme { ..crashes, topic: "FREEZES" }),
+  )
   study.rename_topic("Freezes", "Crashes")
   expect counts(study) == [("Crashes", 20), ("Art", 10)]
-  expect study.clippings.values() == [[mark(crashes)]]
+  expect study.clippings.values() == [[mark(crashes)], [mark(crashes)]]
 }

@@ -1,4 +1,5 @@
 // What a reader highlights in a review.
+import unicode
 
 pub table Verdict | label: Str  | plural: Str {
   complaint       | "Complaint" | "Complaints"
@@ -7,6 +8,19 @@ pub table Verdict | label: Str  | plural: Str {
 
 // What's counted, such as complaints about crashes or praise for the art.
 pub data Theme { topic: Text, verdict: Verdict }
+
+// The sample never takes its spelling from a search, so the two may differ in case.
+pub fn is_same_topic(one: Str, other: Str) -> Bool {
+  claim if one == other { result }
+
+  one == other or unicode.equals_no_case(one, other)
+}
+
+pub fn Theme.is_like(self, other: Theme) -> Bool {
+  claim if self == other { result }
+
+  @verdict == other.verdict and is_same_topic(@topic, other.topic)
+}
 
 // The bytes of a review's text from `start` up to, but not including, `end`.
 pub data Span { start: Size, end: Size } where start < end

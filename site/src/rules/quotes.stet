@@ -63,7 +63,7 @@ pub fn from_search(study: Study, theme: Theme) -> List<Quote> {
 
 // Returns none if none of the marks has the theme.
 fn quote_of(study: Study, place: Place, marks: [Mark], theme: Theme, origin: Origin) -> Quote? {
-  mark = try marks.first_where(it => it.theme == theme)
+  mark = try marks.first_where(it => it.theme.is_like(theme))
   review = study.review_at(place)
   pieces = pieces_of(review.text)
   marked = mark.feature.joined(mark.judgment)

@@ -56,9 +56,21 @@ spec fn has_the_figures(entries: [Entry], found: [Finding]) -> Bool {
   }
 }
 
+spec fn has_only_added_quotes(before: [Entry], after: [Entry]) -> Bool {
+  before.size <= after.size and every at, entry in after {
+    if at < before.size {
+      entry.theme == before[at].theme and entry.estimate == before[at].estimate
+    } else {
+      entry.estimate is none and every it in before { it.theme != entry.theme }
+    }
+  }
+}
+
 fn add_searched(edit entries: List<Entry>, study: Study) {
+  claim has_only_added_quotes(old entries, entries)
+
   for mark in study.clippings.values().flat_map(marks => marks) {
-    if entries.any(entry => entry.theme == mark.theme) { continue }
+    if entries.any(entry => entry.theme.is_like(mark.theme)) { continue }
     entries.push(Entry { theme: mark.theme, estimate: none, quotes: [] })
   }
 

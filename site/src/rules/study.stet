@@ -1,6 +1,6 @@
 // A study is all that the page knows about one launch.
 import ./groups { Group, Grouping, Review, shuffled_groups }
-import ./marks { Mark, Theme }
+import ./marks { Mark, Theme, is_same_topic }
 import ./sample { Place, Sample, count_from }
 
 // How the reader came to a review: as a card of the sample, or by searching for it.
@@ -172,13 +172,13 @@ spec fn is_refiled(before: [Mark], after: [Mark], from: Str, to: Str) -> Bool {
   after.size == before.size and every at, was in before {
     now = after[at]
     (now.feature, now.judgment, now.theme.verdict) == (was.feature, was.judgment, was.theme.verdict)
-      and if was.theme.topic == from { now.theme.topic == to } else { now == was }
+      and if is_same_topic(was.theme.topic, from) { now.theme.topic == to } else { now == was }
   }
 }
 
 fn refiled(marks: [Mark], from: Str, to: Str) -> List<Mark> {
   marks.map(mark => {
-    topic: Text = if mark.theme.topic == from { to } else { mark.theme.topic }
+    topic: Text = if is_same_topic(mark.theme.topic, from) { to } else { mark.theme.topic }
     Mark { ..mark, theme: Theme { ..mark.theme, topic } }
   })
 }

@@ -6,10 +6,9 @@ import widgets/combobox
 import ../drafts
 import ../keys { Marking }
 import ../rules/draft { Pen }
-import ../rules/marks { Mark, Theme, Verdict }
+import ../rules/marks { Mark, Verdict }
 import ../rules/names { version_name }
 import ../rules/study { Source }
-import ../rules/topics { suggest_topic, topic_named }
 import ../rules/words { words_at }
 import ../store
 import ./passage { Passage }
@@ -17,20 +16,8 @@ import ./tags { Rating, ThemeTag, VerdictIcon }
 
 fn text_of(source: Source) -> Text { store.study.review_at(store.study.place_of(source)).text }
 
-fn highlighted(source: Source, pen: Pen) -> Text {
-  words_at(text_of(source), drafts.of(source).span_of(pen) else return "")
-}
-
-fn topic_text(source: Source) -> Text {
-  drafts.of(source).topic else suggest_topic(highlighted(source, :feature), store.filings)
-}
-
-// Returns none while the draft lacks a highlight or a topic.
 fn finished_mark(source: Source, verdict: Verdict) -> Mark? {
-  draft = drafts.of(source)
-  topic = topic_named(topic_text(source), store.known_topics)
-  if topic.is_empty() { return none }
-  Mark { theme: Theme { topic, verdict }, feature: try draft.feature, judgment: try draft.judgment }
+  store.vocabulary.at(source).finished_mark(drafts.of(source), text_of(source), verdict)
 }
 
 fn judge(source: Source, verdict: Verdict) {
@@ -104,12 +91,12 @@ pub view Marker(source: Source) {
 view Tools(source: Source) {
   live draft = drafts.of(source)
   live is_ready = finished_mark(source, :praise) is not none
-  live offered =
-    store.known_topics.filter(topic => text_search.contains(topic, @draft.topic else ""))
+  live offered = store.vocabulary.at(source).topics
+    .filter(topic => text_search.contains(topic, @draft.topic else ""))
 
   <div class="tools">
     for pen in Pen.all {
-      words = highlighted(source, pen)
+      words = @draft.words_of(pen, text_of(source))
       <button
         class="plain pen pen-{pen.name}"
         aria-label="{pen.label} pen"
@@ -127,7 +114,7 @@ view Tools(source: Source) {
       <combobox.Combobox
         id="topic"
         placeholder="Such as Crashes"
-        text={topic_text(source)}
+        text={store.vocabulary.at(source).topic_for(@draft, text_of(source))}
         options={@offered}
         no_options=""
         on.input={drafts.change(source, it => it.topic = copy value)}

@@ -8,7 +8,7 @@ import ../store
 pub view RenameDialog(topic: Text, on.renamed: Text, on.close) {
   var typed = topic
 
-  live others = store.known_topics.filter(other => other != topic)
+  live others = store.vocabulary.of_sample.topics.filter(other => other != topic)
   live name = topic_named(@typed, @others)
   live is_merge = @others.has(@name)
 

@@ -1,4 +1,4 @@
-import test_tabs { css, role, wait }
+import test_tabs { BrowserTab, css, role, wait }
 import ../steps { launch, mark, open_result, read_two, start_with, word }
 
 with test_tabs
@@ -61,4 +61,52 @@ test "the marking keys act on the result that's open, and not on the sample's ca
   expect tab.texts(css(".quoted")) == ["Complaint: Ads"]
   tab.click(role(:tab, "Read"))
   expect tab.is_visible("Review 1 of 30") and tab.count(css(".marks li")) == 0
+}
+
+// Files the word "game" under "Freezes" on the second review, and goes back to the first one's
+// card.
+fn file_game_under_freezes() -> BrowserTab {
+  tab = start_with("1,1.0,This game is slow.\n".repeat(2))
+  for target in [role(:tab, "Search"), css("tbody tr:last-child .result")] { tab.click(target) }
+  for text in ["game", "slow"] { tab.click(word(text)) }
+  tab.type("Topic", "Freezes")
+  for button in ["Complaint", "Done", role(:tab, "Read")] { tab.click(button) }
+  tab
+}
+
+test "how a search result was filed doesn't change where a card's mark is counted" {
+  set_time_limit(120s)
+  tab = file_game_under_freezes()
+  mark(tab, "game", "slow", "Complaint")
+  tab.click("Next")
+  tab.press_in("Topic", "down")
+  expect tab.texts(css("[role=listbox] [role=option]")) == ["Game"]
+  tab.press("escape")
+
+  tab.click("Estimates")
+  expect tab.texts(css("tbody .row-link")) == ["Game"]
+  tab.click("Rename or merge")
+  tab.type("New name", "FREEZES")
+  tab.click("Rename")
+  expect tab.texts(css("tbody .row-link")) == ["FREEZES"]
+}
+
+test "a search's quote joins the sample's topic, though the card spelled it in another case" {
+  set_time_limit(120s)
+  tab = file_game_under_freezes()
+  for text in ["game", "slow"] { tab.click(word(text)) }
+  tab.type("Topic", "freezes")
+  for button in ["Complaint", "Next", "Report"] { tab.click(button) }
+  expect tab.texts(css("h3")) == ["freezes"] and tab.is_visible("Found by search")
+}
+
+test "a search result is offered the topics of both the sample and earlier searches" {
+  set_time_limit(120s)
+  tab = file_game_under_freezes()
+  mark(tab, "This", "slow", "Complaint")
+  open_result(tab, "slow")
+  tab.press_in("Topic", "down")
+  expect tab.texts(css("[role=listbox] [role=option]")) == ["Freezes", "This"]
+  tab.click(word("game"))
+  expect tab.value("Topic") == "Freezes"
 }
