@@ -16,8 +16,14 @@ pub type Study {
 }
   // The sizes that weight the estimates are the groups' true sizes.
   claim @sample.sizes == @groups.map(group => group.deck.size)
+  claim every group in @groups { group.deck.size > 0 }
+  claim every place, _ in @clippings { has_place(@groups, place) }
   // No change, now or in future, reshuffles a deck, takes back a card or finishes two at once.
   claim every method { follows(old self, self) }
+
+fn has_place(groups: [Group], place: Place) -> Bool {
+  place.group < groups.size and place.depth < groups[place.group].deck.size
+}
 
 spec fn follows(before: Study, after: Study) -> Bool {
   (was, now) = (before.sample, after.sample)
@@ -129,7 +135,8 @@ fn Study.set_marks(edit self, source: Source, take marks: List<Mark>) {
 
   match source {
     :dealt(card) => @sample.set_marks(card, marks)
-    :searched(place) => @clippings[place] = marks
+    :searched(place) if has_place(@groups, place) => @clippings[place] = marks
+    :searched(_) => panic("a search only finds the study's own reviews")
   }
 }
 
@@ -194,6 +201,10 @@ pub fn Study.work(self) -> Work { Work { sample: @sample, clippings: @clippings 
 // Returns none if the work was done on other reviews, or a group is empty.
 pub fn Study.restore(decks: Decks, work: Work) -> Study? {
   claim if result is some(study) { study.decks() == decks and study.work() == work }
+  claim (result is not none)
+    == (work.sample.sizes == decks.groups.map(group => group.deck.size)
+      and (every group in decks.groups { group.deck.size > 0 })
+      and every place, _ in work.clippings { has_place(decks.groups, place) })
 
   sizes = decks.groups.map(group => group.deck.size)
   if work.sample.sizes != sizes or sizes.has(0) { return none }
@@ -207,4 +218,9 @@ pub fn Study.restore(decks: Decks, work: Work) -> Study? {
     sample: work.sample,
     clippings: work.clippings,
   }
+}
+
+// No change can leave a study in a state that would be refused when the page next opens.
+pub proof fn every_study_can_be_restored(study: Study) {
+  claim Study.restore(study.decks(), study.work()) == study
 }
