@@ -28,6 +28,10 @@ pub var is_loading = true
 pub var edition = 0
 pub var was_unreadable = false
 
+// Every page test checks this after each event, so a change that isn't saved fails any test that
+// makes it.
+tested claim @study.groups.is_empty() or saved_study() == @study
+
 task load_at_start {
   await until not @shelf.is_loading
   load()
@@ -82,6 +86,8 @@ pub fn erase() {
 
 // `grouping` only matters for a study's first batch.
 pub fn add_batch(reviews: [Review], grouping: Grouping, cards: Size) {
+  claim after Study.deal returned _ { save_all called }
+
   if @study.groups.is_empty() { @study = Study(grouping) }
   @study.add_batch(reviews, Random.below(1 << 53))
   @study.deal(cards)
@@ -89,31 +95,43 @@ pub fn add_batch(reviews: [Review], grouping: Grouping, cards: Size) {
 }
 
 pub fn deal_from(group: Size, count: Size) {
+  claim after Study.deal_from returned _ { save_work called }
+
   @study.deal_from(group, count)
   save_work()
 }
 
 pub fn deal(count: Size) {
+  claim after Study.deal returned _ { save_work called }
+
   @study.deal(count)
   save_work()
 }
 
 pub fn finish(card: Size) {
+  claim after Study.finish returned _ { save_work called }
+
   @study.finish(card)
   save_work()
 }
 
 pub fn add_mark(source: Source, mark: Mark) {
+  claim after Study.add_mark returned _ { save_work called }
+
   @study.add_mark(source, mark)
   save_work()
 }
 
 pub fn remove_mark(source: Source, mark: Mark) {
+  claim after Study.remove_mark returned _ { save_work called }
+
   @study.remove_mark(source, mark)
   save_work()
 }
 
 pub fn rename_topic(from: Str, to: Str) {
+  claim after Study.rename_topic returned _ { save_work called }
+
   @study.rename_topic(from, to)
   save_work()
 }

@@ -1,0 +1,74 @@
+import test_tabs { BrowserTab, css, open_tab, role, wait }
+import ./steps { launch, mark, open_result, read_two, start_with }
+
+with test_tabs
+
+// Each of these reloads straight after its change, since any later change would save it too.
+
+test "a mark that was removed stays removed after a reload" {
+  tab = start_with(launch())
+  mark(tab, "art", "Lovely", "Praise")
+  mark(tab, "music", "great", "Praise")
+  tab.click("Remove Art: Lovely")
+  tab.reload()
+  expect tab.texts(css(".marks q")) == ["great"]
+}
+
+test "a quote that was removed stays removed after a reload" {
+  tab = start_with(launch())
+  open_result(tab, "ads")
+  mark(tab, "ads", "many", "Complaint")
+  mark(tab, "Far", "too", "Complaint")
+  tab.click("Remove Ads: many")
+  tab.reload()
+  for target in ["Search", "Only those I've quoted"] { tab.click(target) }
+  expect tab.texts(css(".quoted")) == ["Complaint: Far"]
+}
+
+test "cards that were dealt from one group are still there after a reload" {
+  tab = start_with(launch())
+  for button in ["Groups", "Deal 5 more from 3★ on 1.1"] { tab.click(button) }
+  tab.reload()
+  tab.click("Groups")
+  expect tab.texts(css("tbody tr"))[2] == "3★ on 1.1 10 10% 8 0 Unknown Deal 2 more"
+}
+
+test "cards that were dealt to the unknown groups are still there after a reload" {
+  tab = start_with(List.filled_by(33, version => "3,1.{version},Fine.").join("\n"))
+  for button in ["Estimates", "Keep reading"] { tab.click(button) }
+  tab.reload()
+  expect tab.is_visible("Review 1 of 33")
+}
+
+test "a finished card is still finished after a reload" {
+  tab = start_with(launch())
+  tab.click("Nothing to mark")
+  tab.reload()
+  expect tab.is_visible("1 of 100 reviews read")
+}
+
+fn prepare_batch(tab: BrowserTab) {
+  tab.click("Add reviews")
+  tab.paste("Reviews", "2,1.2,Slow.\n".repeat(50))
+}
+
+test "a later batch and its cards are still there after a reload" {
+  tab = start_with(launch())
+  prepare_batch(tab)
+  tab.click("Shuffle and deal")
+  tab.reload()
+  expect tab.is_visible("0 of 150 reviews read") and tab.is_visible("Review 1 of 90")
+}
+
+test "a backup that was opened is still there after a reload" {
+  set_time_limit(120s)
+  tab = start_with(launch())
+  read_two(tab)
+  for button in ["More", "Save a backup"] { tab.click(button) }
+
+  phone = open_tab("/", browser: "phone")
+  phone.add_file("backup.json", "application/json", tab.downloads()[0].body)
+  phone.type(css("input[accept='.json']"), "backup.json")
+  phone.reload()
+  expect phone.is_visible("Review 3 of 30") and phone.texts(css("aside .share")) == ["30% + ?"]
+}
