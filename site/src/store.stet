@@ -49,7 +49,9 @@ fn load() {
 
 fn saved_study() -> Study? {
   some(:decks(decks)) = @shelf.all.get("decks") else return none
-  some(:work(work)) = @shelf.all.get("work") else return none
+  some(:work(saved)) = @shelf.all.get("work") else return none
+  var work = copy saved
+  work.catch_up(decks)
   Study.restore(decks, work)
 }
 

@@ -72,3 +72,21 @@ test "a backup that was opened is still there after a reload" {
   phone.reload()
   expect phone.is_visible("Review 3 of 30") and phone.texts(css("aside .share")) == ["30% + ?"]
 }
+
+test "work that a tab saves just after another has added a batch doesn't lose the study" {
+  set_time_limit(120s)
+  tab = start_with(launch())
+  read_two(tab)
+  wait(1s)
+  stale = tab.stored_file("study/work") else panic("the work has been saved")
+  prepare_batch(tab)
+  tab.click("Shuffle and deal")
+  wait(1s)
+
+  // This is the save of a tab that has yet to hear of the batch.
+  tab.store_file("study/work", stale.body)
+  if each(false, true) { tab.reload() } else { wait(1s) }
+  tab.click("Estimates")
+  expect tab.is_visible("Nothing has been read in 2 groups with 60 reviews (40% of all).")
+  expect tab.texts(css("tbody .share")) == ["20% + ?", "60% + ?"]
+}

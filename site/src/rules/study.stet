@@ -198,6 +198,20 @@ pub fn Study.decks(self) -> Decks { Decks { grouping: @grouping, groups: @groups
 
 pub fn Study.work(self) -> Work { Work { sample: @sample, clippings: @clippings } }
 
+// A tab may save its work just before it hears of another tab's batch. That work is still sound,
+// and the batch's groups join it with nothing dealt.
+pub fn Work.catch_up(edit self, decks: Decks) {
+  spec true_sizes = decks.groups.map(group => group.deck.size)
+  spec was = old @sample.sizes
+  claim @sample.sizes == if was.is_prefix_of(true_sizes) { true_sizes } else { was }
+  claim @sample.cards == old @sample.cards and @sample.read_count == old @sample.read_count
+  claim identical(@clippings, old @clippings)
+
+  sizes = decks.groups.map(group => Size(group.deck.size))
+  known = @sample.sizes.size
+  if known <= sizes.size and sizes[..known] == @sample.sizes { @sample.add_groups(sizes[known..]) }
+}
+
 // Returns none if the work was done on other reviews, or a group is empty.
 pub fn Study.restore(decks: Decks, work: Work) -> Study? {
   claim if result is some(study) { study.decks() == decks and study.work() == work }
