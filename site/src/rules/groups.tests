@@ -39,3 +39,16 @@ test "each review is about as likely as any other to be on top of its deck" {
   // A fair shuffle gives 1,000 each, with a standard deviation of 27.
   expect times_on_top.size == 4 and times_on_top.all((_, times) => 900 < times < 1100)
 }
+
+// A deck that was only cut, or two decks that were shuffled alike, would pass the test above.
+test "every pair of orders of two decks is about as likely as any other" {
+  batch = ["a", "b", "c"].flat_map(text => [review(1, "1.0", text), review(5, "1.0", text)])
+  var times_seen = Map<Text, Int>()
+  for seed in 0..14_400 {
+    decks = shuffled_groups(batch, :version_and_stars, 1, seed).flat_map(group => group.deck)
+    times_seen.get_or_insert(decks.map(it => it.text).join(""), 0) += 1
+  }
+
+  // A fair shuffle gives 400 each, with a standard deviation of 20.
+  expect times_seen.size == 36 and times_seen.all((_, times) => 320 < times < 480)
+}

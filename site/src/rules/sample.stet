@@ -72,9 +72,11 @@ pub fn Sample.deal_from(edit self, group: Size) {
 pub fn Sample.deal(edit self, count: Size) {
   claim @has_only_dealt_since(old self)
   claim @cards.size == min(old @cards.size + count, @sizes.sum())
+  claim @is_shared_by_size_from(old @cards.size)
 
   for done in 0..count {
     invariant @cards.size == old @cards.size + done
+    invariant @is_shared_by_size_from(old @cards.size)
 
     proof cards_against_reviews(@cards, @sizes)
     dealt = List.filled_by(@sizes.size, group => count_from(@cards, group))
@@ -82,6 +84,34 @@ pub fn Sample.deal(edit self, count: Size) {
   }
 
   proof cards_against_reviews(@cards, @sizes)
+}
+
+// Each card from `start` on went to the group that needed it most. That leaves no choice, so
+// nothing that was marked or searched for can steer a deal.
+pub spec fn Sample.is_shared_by_size_from(self, start: Int) -> Bool {
+  every at in start..@cards.size { is_neediest(@cards[at].place.group, @sizes, @cards[..at]) }
+}
+
+spec fn is_neediest(chosen: Int, sizes: [Size], cards: [Card]) -> Bool {
+  opaque
+  every rival in 0..sizes.size {
+    rival == chosen
+      or count_from(cards, rival) >= sizes[rival]
+      or outranks(
+        sizes[chosen],
+        count_from(cards, chosen),
+        sizes[rival],
+        count_from(cards, rival),
+        chosen > rival,
+      )
+  }
+}
+
+// A group comes first if it has more reviews for each card, or else if it's larger, or else later.
+spec fn outranks(size: Int, dealt: Int, rival_size: Int, rival_dealt: Int, is_later: Bool) -> Bool {
+  opaque
+  if size * rival_dealt != rival_size * dealt { return size * rival_dealt > rival_size * dealt }
+  if size != rival_size { size > rival_size } else { is_later }
 }
 
 // These groups have no more cards than reviews, and just as many once they've all been dealt out.
@@ -112,8 +142,18 @@ fn neediest(sizes: [Size], dealt: [Size]) -> Size? {
     every group in 0..sizes.size { dealt[group] > 0 or sizes[group] == 0 }
   }
 
+  claim if result is some(chosen) { leads(chosen, sizes, dealt, sizes.size) }
+
   var best: Size? = none
   for group in 0..sizes.size {
+    invariant if best is some(chosen) {
+      chosen < group and dealt[chosen] < sizes[chosen] and leads(chosen, sizes, dealt, group)
+    }
+
+    invariant if best is none {
+      every other in 0..group { dealt[other] >= sizes[other] }
+    }
+
     if dealt[group] >= sizes[group] { continue }
     rival = best else group
     (ours, theirs) = (sizes[group] * dealt[rival], sizes[rival] * dealt[group])
@@ -121,6 +161,14 @@ fn neediest(sizes: [Size], dealt: [Size]) -> Size? {
   }
 
   best
+}
+
+spec fn leads(chosen: Int, sizes: [Size], dealt: [Size], among: Int) -> Bool {
+  every rival in 0..among {
+    rival == chosen
+      or dealt[rival] >= sizes[rival]
+      or outranks(sizes[chosen], dealt[chosen], sizes[rival], dealt[rival], chosen > rival)
+  }
 }
 
 // Counts a card as read, if it's the next one. Finishing the same card twice does nothing.

@@ -65,6 +65,7 @@ pub fn Study.deal(edit self, count: Size) {
   claim identical(self, Study { ..old self, sample: @sample })
   claim @sample.has_only_dealt_since(old @sample)
   claim @sample.cards.size == min(old @sample.cards.size + count, @sample.sizes.sum())
+  claim @sample.is_shared_by_size_from(old @sample.cards.size)
 
   @sample.deal(count)
 }
