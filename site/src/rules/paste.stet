@@ -153,9 +153,23 @@ fn stars_in(cell: Str) -> Stars? {
 // Returns the reviews that aren't among `earlier`. Each earlier one cancels just one that's the
 // same, since many players really do write only "Great game".
 pub fn without_repeats(reviews: [Review], earlier: [Review]) -> List<Review> {
+  claim every it: Review {
+    result.count_of(it) == max(0, reviews.count_of(it) - earlier.count_of(it))
+  }
+
   var unmatched = Map<Review, Int>(), fresh = List<Review>()
-  for review in earlier { unmatched.get_or_insert(review, 0) += 1 }
-  for review in reviews {
+  for at, review in earlier {
+    invariant every it: Review { (unmatched.get(it) else 0) == earlier[..at].count_of(it) }
+
+    unmatched.get_or_insert(review, 0) += 1
+  }
+
+  for at, review in reviews {
+    invariant every it: Review {
+      surplus = reviews[..at].count_of(it) - earlier.count_of(it)
+      fresh.count_of(it) == max(0, surplus) and (unmatched.get(it) else 0) == max(0, -surplus)
+    }
+
     if edit unmatched.get(review) is some(count) and count > 0 {
       count -= 1
     } else {
