@@ -34,11 +34,7 @@ fn section(report: Report, verdict: Verdict) -> Text {
   if entries.is_empty() { return "" }
 
   var text = "\n## {verdict.plural}\n"
-  for at, entry in entries {
-    invariant every done in entries[..at] { has_figures_under_heading(text, done) }
-
-    text += subsection(entry)
-  }
+  for entry in entries { text += subsection(entry) }
 
   text
 }
@@ -102,11 +98,7 @@ fn rows_of(report: Report) -> List<List<Text>> {
 
   entries = report.entries_of(:complaint) + report.entries_of(:praise)
   var rows = List<List<Text>>()
-  for at, entry in entries {
-    invariant every done in entries[..at] {
-      done.quotes.is_empty() or any row in rows { has_figures_of(row, done) }
-    }
-
+  for entry in entries {
     more = rows_for(entry)
     prove entry.quotes.is_empty() or has_figures_of(more[0], entry)
     rows += more

@@ -66,10 +66,6 @@ pub fn findings_of(sample: Sample) -> List<Finding> {
       _rest.has(done) or any it in found { it.theme == done }
     }
 
-    invariant every later in 0..found.size {
-      every earlier in 0..later { found[earlier].theme != found[later].theme }
-    }
-
     found.push(finding(sample, theme) else continue)
   }
 

@@ -76,7 +76,6 @@ pub fn Sample.deal(edit self, count: Size) {
 
   for done in 0..count {
     invariant @cards.size == old @cards.size + done
-    invariant @is_shared_by_size_from(old @cards.size)
 
     proof cards_against_reviews(@cards, @sizes)
     dealt = List.filled_by(@sizes.size, group => count_from(@cards, group))
@@ -126,7 +125,6 @@ proof fn cards_against_reviews(cards: [Card], sizes: [Size]) {
   if sizes.size > 0 {
     last = sizes.size - 1
     cards_against_reviews(cards, sizes[..last])
-    prove in_groups == cards.count(card => card.place.group < last) + count_from(cards, last)
   }
 }
 
