@@ -79,6 +79,12 @@ test "the range holds the truth in at least 95% of samples, even for awkward lau
   expect times_covered([(30, 27, 12), (20, 18, 3)]) >= 950
 }
 
+test "a well-read launch doesn't hide the doubt about a patch that's barely been read" {
+  launch: List<(Size, Size, Size)> = List.filled(5, (800, 40, 4))
+  patch: List<(Size, Size, Size)> = List.filled(10, (100, 1, 22))
+  expect times_covered(launch + patch) >= 950
+}
+
 test "the range allows for the last unread review, whatever the others said" {
   unseen = estimate_of([tally(40, 39, 0)])
   expect (unseen.low, unseen.high) == (0, 1000)
