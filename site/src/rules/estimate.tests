@@ -113,3 +113,41 @@ test "in any group of up to 40, the range holds the truth for at least 95% of th
     }
   }
 }
+
+// Returns the chance of each number of hits in `draws` reviews, if each has the theme at this rate.
+fn chances_of_hits(draws: Size, rate: F64) -> List<F64> {
+  var chances: List<F64> = [1.0]
+  for _ in 0..draws {
+    (missed, hit) = (chances + [0.0], [0.0] + chances)
+    chances = List.filled_by(missed.size, hits => missed[hits] * (1.0 - rate) + hit[hits] * rate)
+  }
+
+  chances
+}
+
+// One batch has been read closely, and another has one review read in each of its groups. This adds
+// up the chance of every possible sample of the second, for a theme that the first has in none,
+// half or all of its reviews. Those of the first are taken to have come out just right.
+test "however well one batch is read, the range holds the truth about a barely read one" {
+  (size, read) = each((200, 200), (500, 200), (4000, 200), (8000, 400), (4000, 60))
+  halves = each(0, 1, 2)
+  close = tally(size, read, read * halves / 2)
+  for (groups, each_size) in [(2, 400), (5, 20), (5, 200), (10, 100), (20, 20), (20, 100)] {
+    ranges = List.filled_by(
+      groups + 1,
+      hits => estimate_of(
+        List.filled_by(groups, at => tally(each_size, 1, if at < hits { 1 } else { 0 })) + [close]
+      ),
+    )
+
+    for percent in 0..=100 by 5 {
+      truth = (size * halves / 2 + groups * each_size * percent / 100) * per_review
+      var covered = 0.0
+      for hits, chance in chances_of_hits(groups, F64(percent) / 100.0) {
+        if ranges[hits].low <= truth <= ranges[hits].high { covered += chance }
+      }
+
+      expect covered >= 0.95
+    }
+  }
+}
