@@ -10,25 +10,38 @@ const z = 1.96
 // Returns the lowest and highest plausible share among the groups that have something read.
 pub fn of(tallies: [Tally]) -> (F64, F64) {
   known = tallies.filter(tally => not tally.is_unknown())
-  population = F64(known.sum(tally => tally.size))
-  var share = 0.0
-  for tally in known { share += F64(tally.size) / population * rate(tally) }
+  share = share_of(known)
+  var (low, high) = pooled(known)
 
-  var (low, high) = pooled(known, population, share)
-
-  // Pooling can hide one large group in which a few reviews happened to miss the theme. So the
-  // interval also stretches as far as any single group's own doubt could move the total.
+  // Pooling can hide thinly read groups in which a few reviews happened to miss the theme. So the
+  // interval also stretches as far as their own doubt could move the total. That goes for each
+  // group by itself, and together with all that are read at least as thinly.
   for tally in known {
-    weight = F64(tally.size) / population
-    (own_low, own_high) = pooled([tally], F64(tally.size), rate(tally))
-    low = min(low, share - weight * (rate(tally) - own_low))
-    high = max(high, share + weight * (own_high - rate(tally)))
+    as_thin = known.filter(other => other.read * tally.size <= tally.read * other.size)
+    parts: List<List<Tally>> = [[tally], as_thin]
+    for part in parts {
+      weight = size_of(part) / size_of(known)
+      (own_low, own_high) = pooled(part)
+      low = min(low, share - weight * (share_of(part) - own_low))
+      high = max(high, share + weight * (own_high - share_of(part)))
+    }
   }
 
   (low, high)
 }
 
-fn pooled(known: [Tally], population: F64, share: F64) -> (F64, F64) {
+fn size_of(known: [Tally]) -> F64 { F64(known.sum(tally => tally.size)) }
+
+fn share_of(known: [Tally]) -> F64 {
+  population = size_of(known)
+  var share = 0.0
+  for tally in known { share += F64(tally.size) / population * rate(tally) }
+
+  share
+}
+
+fn pooled(known: [Tally]) -> (F64, F64) {
+  (population, share) = (size_of(known), share_of(known))
   var leverage = 0.0, variance = 0.0
   for tally in known {
     weight = F64(tally.size) / population

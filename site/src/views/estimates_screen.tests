@@ -44,7 +44,7 @@ test "an unknown group adds nothing to a share, and all of itself to the range" 
 test "shares are weighted by group, and a review that complains twice counts once" {
   tab = read_four()
   expect tab.count(css(".unknown-notice")) == 0
-  expect tab.texts(css("tbody tr")) == ["Crashes 30% 1–83% 1 of 4", "Art 60% 12–96% 2 of 4"]
+  expect tab.texts(css("tbody tr")) == ["Crashes 30% 1–83% 1 of 4", "Art 60% 11–96% 2 of 4"]
   expect tab.texts(css(".detail .bars li")) == ["1.0 33% 1–88%", "1.1 0% 0–90%"]
   expect tab.texts(css("blockquote")) == ["The art is lovely, but it crashes all the time. …"]
   expect tab.texts(css("blockquote .named")) == ["crashes"]
@@ -63,7 +63,7 @@ test "the bars and the tiles are drawn where the figures say" {
     part => tab.bounding_box(css(".ranking.praise {part}"))
   ) else panic("there are three parts")
   expect ((dot.x + dot.width / 2.0 - track.x) / track.width).is_near(0.60, 0.01)
-  expect ((range.x - track.x) / track.width).is_near(0.123, 0.01)
+  expect ((range.x - track.x) / track.width).is_near(0.11, 0.01)
   expect ((range.x + range.width - track.x) / track.width).is_near(0.954, 0.01)
 
   tile = role(:img, "5★ on 1.0, 60 reviews: 1 of 2")
