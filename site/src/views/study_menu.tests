@@ -31,6 +31,17 @@ test "pasting the same reviews again adds nothing" {
   expect tab.is_visible("No reviews to deal") and tab.is_disabled("Shuffle and deal")
 }
 
+test "a review of several lines is a repeat, whether it came from a file or was pasted" {
+  set_time_limit(120s)
+  sheet = "stars,version,text\r\n1,1.0,\"Crashes.\r\nAlways.\"\r\n"
+  tab = open_tab("/")
+  tab.add_file("monday.csv", "text/csv", sheet.bytes)
+  tab.drop_files("Reviews", ["monday.csv"])
+  for button in ["Shuffle and deal", "Add reviews"] { tab.click(button) }
+  tab.paste("Reviews", sheet)
+  expect tab.texts(css(".summary")) == ["No reviews to deal"]
+}
+
 test "starting over asks first, and a backup brings everything back" {
   set_time_limit(120s)
   tab = start_with(launch())
