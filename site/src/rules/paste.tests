@@ -64,3 +64,18 @@ test "an earlier review cancels only one repeat" {
   later = Review { ..great, version: "1.1" }
   expect without_repeats([great, later, great, great], [great]) == [later, great, great]
 }
+
+type Break = lf | crlf | cr
+
+table text_of(line_break: Break) -> Str {
+  :lf   => "\n"
+  :crlf => "\r\n"
+  :cr   => "\r"
+}
+
+test "a sheet has the same reviews whatever its line breaks" (line_counts: List<u8>, it: Break) {
+  rows = line_counts.map(count => "1,1.0,\"Bad.{"\nWorse.".repeat(count % 3)}\"\n")
+  sheet = "stars,version,text\n{rows.join("")}"
+  paste = read_paste(sheet.replace("\n", text_of(it)))
+  expect paste.reviews.size == rows.size and paste == read_paste(sheet)
+}
