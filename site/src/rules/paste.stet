@@ -1,6 +1,6 @@
 // Reads reviews from a spreadsheet's cells, a store's CSV export, or lines typed by hand.
 import csv
-import ./groups { Review, Stars }
+import ./groups { Group, Review, Stars }
 
 pub table Problem | text: Str {
   bad_stars       | "doesn't have a rating from 1 to 5"
@@ -37,7 +37,8 @@ const version_names = [
 const title_names = ["title", "review title"]
 const text_names = ["review text", "text", "review", "body", "content", "comment"]
 
-pub fn read_paste(pasted: Str) -> Paste {
+pub fn read_paste(given: Str) -> Paste {
+  pasted = with_plain_breaks(given)
   separator = separator_of(pasted)
 
   // People's own quotation marks aren't valid CSV, so if need be, take each line as it stands.
@@ -62,6 +63,9 @@ pub fn read_paste(pasted: Str) -> Paste {
 
   paste
 }
+
+// A text box does this to whatever is put in it, so a file has to be read in the same way.
+fn with_plain_breaks(text: Str) -> Text { text.replace("\r\n", "\n").replace("\r", "\n") }
 
 // The first cell is a rating or a heading, so the first separator can't be part of a review.
 fn separator_of(pasted: Str) -> csv.Separator {
@@ -148,6 +152,11 @@ fn stars_in(cell: Str) -> Stars? {
   }
 
   none
+}
+
+// Returns the reviews as they'd be read now. An older study may still have a file's line breaks.
+pub fn pasted_before(groups: [Group]) -> List<Review> {
+  groups.flat_map(group => group.deck).map(it => Review { ..it, text: with_plain_breaks(it.text) })
 }
 
 // Returns the reviews that aren't among `earlier`. Each earlier one cancels just one that's the

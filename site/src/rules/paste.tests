@@ -1,3 +1,5 @@
+import ./fixtures { study_of }
+
 fn reviews_in(pasted: Str) -> List<Text> {
   paste = read_paste(pasted)
   expect paste.bad_lines == []
@@ -46,12 +48,14 @@ expect read_paste("text,stars\n3,5,stars").bad_lines
 expect read_paste(" \n") == Paste {}
 expect read_paste("stars,text") == Paste {}
 
+fn tidied(cell: Str) -> Text { cell.trim().replace("\r\n", "\n").replace("\r", "\n") }
+
 test "whatever a spreadsheet holds is read back" (reviews: List<Review>) {
   var sheet = csv.Writer.for_programs('\t')
   sheet.write_row(["Stars", "Version", "Review"])
   for it in reviews { sheet.write_row(["{it.stars}", it.version, it.text]) }
 
-  trimmed = reviews.map(it => Review { ..it, version: it.version.trim(), text: it.text.trim() })
+  trimmed = reviews.map(it => Review { ..it, version: tidied(it.version), text: tidied(it.text) })
   paste = read_paste(sheet.take_text())
   expect paste.reviews == trimmed.filter(it => not it.text.is_empty())
   expect paste.reviews.size + paste.wordless == reviews.size
@@ -63,6 +67,12 @@ test "an earlier review cancels only one repeat" {
   great = Review { stars: 5, version: "1.0", text: "Great game" }
   later = Review { ..great, version: "1.1" }
   expect without_repeats([great, later, great, great], [great]) == [later, great, great]
+}
+
+test "a review that was saved with its file's line breaks is still known for a repeat" {
+  study = study_of([Review { stars: 1, version: "1.0", text: "Bad.\r\nWorse." }])
+  again = read_paste("1,1.0,\"Bad.\r\nWorse.\"").reviews
+  expect again.size == 1 and without_repeats(again, pasted_before(study.groups)) == []
 }
 
 type Break = lf | crlf | cr

@@ -4,7 +4,7 @@ import icons { Icon }
 import uploads
 import ../rules/figures
 import ../rules/groups { label_of }
-import ../rules/paste { Paste, read_paste, without_repeats }
+import ../rules/paste { Paste, pasted_before, read_paste, without_repeats }
 import ../store
 
 const sample_sizes: List<Size> = [30, 60, 100, 200]
@@ -25,7 +25,7 @@ pub view PasteForm(children: view(), on.dealt) {
   var file_problem = ""
 
   live paste = read_paste(@pasted)
-  live fresh = without_repeats(@paste.reviews, store.study.groups.flat_map(group => group.deck))
+  live fresh = without_repeats(@paste.reviews, pasted_before(store.study.groups))
   live repeats = @paste.reviews.size - @fresh.size
   live reviews = if @skips_repeats { @fresh } else { @paste.reviews }
   live group_count = Set.of(@reviews.map(review => label_of(review, @grouping, 1))).size
