@@ -15,6 +15,21 @@ test "a quotation mark that's never closed doesn't swallow the reviews after it"
   expect reviews_in("1,1.0,\"Bad\n5,1.0,Good") == ["1|1.0|\"Bad", "5|1.0|Good"]
 }
 
+test "one stray quotation mark doesn't spoil the other rows' quoted cells" {
+  expect reviews_in("1\t1.0\t\"Bad\n2\t1.0\t\"Nice art.\nBut it crashes.\"")
+    == ["1|1.0|\"Bad", "2|1.0|Nice art.\nBut it crashes."]
+}
+
+test "a file that's cut short keeps the reviews before the cut" {
+  expect reviews_in("stars,text,date\n1,\"Crashes, a lot\",May\n5,Good,May\n2,\"Cut sho")
+    == ["1||Crashes, a lot", "5||Good", "2||\"Cut sho"]
+}
+
+test "reviews that lie between two stray quotation marks aren't lost without a word" {
+  paste = read_paste("1,1.0,\"Bad\n5,1.0,Good\n3,1.0,Too small on my 6\"\n4,1.0,Fine")
+  expect paste.reviews.size == 2 and paste.bad_lines.map(it => it.number) == [2, 3]
+}
+
 test "a spreadsheet's cells are found by their headings, in any order" {
   expect reviews_in(
     "Review\tDate\tRating\tVersion\r\n\"Two\nlines, one; review\"\tMay\t4.0\t2.1\r\n"
