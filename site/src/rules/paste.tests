@@ -104,3 +104,33 @@ test "a sheet has the same reviews whatever its line breaks" (line_counts: List<
   paste = read_paste(sheet.replace("\n", text_of(it)))
   expect paste.reviews.size == rows.size and paste == read_paste(sheet)
 }
+
+// Some cells are quoted as a spreadsheet would, and the rest are just as the player wrote them.
+table Cell     | written: Str               | meant: Str {
+  plain        | "Good"                     | "Good"
+  with_commas  | `"Fun, fast; free"`        | "Fun, fast; free"
+  with_lines   | "\"Nice.\n\nBut slow.\""   | "Nice.\n\nBut slow."
+  with_doubled | "\"So \"\"fun\"\"\nNot.\"" | "So \"fun\"\nNot."
+  sarcastic    | `"Free" my foot`           | `"Free" my foot`
+  quoting      | `They say "fun"`           | `They say "fun"`
+  left_open    | `"Worst ever`              | `"Worst ever`
+  in_inches    | `Tiny on my 6"`            | `Tiny on my 6"`
+}
+
+test "each review is read as it was meant whatever is around it, or else a line is reported" (
+  cells: List<Cell>,
+) {
+  gap = each(",", "\t", ";")
+  (heading, ending): (Text, Text) =
+    each(("", ""), ("stars,version,text\n", ""), ("stars,version,text,date\n", ",May"))
+  rows = cells.map(cell => "1{gap}1.0{gap}{cell.written}{ending.replace(",", gap)}\n")
+  paste = read_paste(heading.replace(",", gap) + rows.join(""))
+
+  // Only these two together can be taken for one quoted cell.
+  if not (cells.has(:left_open) and cells.has(:in_inches)) { expect paste.bad_lines == [] }
+  if paste.bad_lines.is_empty() {
+    expect paste.reviews.map(it => it.text) == cells.map(cell => "{cell.meant}")
+  }
+
+  expect paste.reviews.size + paste.bad_lines.size == cells.size
+}
