@@ -6,7 +6,7 @@ pub table Problem | text: Str {
   bad_stars       | "doesn't have a rating from 1 to 5"
   bad_version     | "doesn't have a version between its rating and its text"
   extra_cells     | "has more cells than there are headings"
-  unreadable      | "couldn't be read, and nor could anything after it"
+  inside_quotes   | "is inside an earlier line's quotation marks, so it's read as part of that review"
 }
 
 pub data BadLine { key number: Int, problem: Problem }
@@ -14,7 +14,8 @@ pub data BadLine { key number: Int, problem: Problem }
 // `wordless` counts the ratings that came with no text, which leaves nothing to read.
 pub data Paste { reviews: List<Review> = [], wordless: Int = 0, bad_lines: List<BadLine> = [] }
 
-data Row { line: Int, cells: List<Text> }
+// `line` is the number of the first of its `lines`. A quoted cell may run over several.
+data Row { line: Int, lines: List<Text>, cells: List<Text> }
 
 data Columns { count: Size, stars: Size, version: Size?, title: Size?, text: Size, are_named: Bool }
 
@@ -40,28 +41,40 @@ const text_names = ["review text", "text", "review", "body", "content", "comment
 pub fn read_paste(given: Str) -> Paste {
   pasted = with_plain_breaks(given)
   separator = separator_of(pasted)
-
-  // People's own quotation marks aren't valid CSV, so if need be, take each line as it stands.
-  var (rows, stuck_at) = rows_of(pasted, separator, :allow_stray)
-  if stuck_at is not none { (rows, stuck_at) = rows_of(pasted, separator, :off) }
+  rows = rows_of(pasted, separator)
+  columns = named_columns(rows.first()?.cells else []) else usual_columns
 
   var paste = Paste {}
-  first = rows.first() else Row { line: 1, cells: [] }
-  columns = named_columns(first.cells) else usual_columns
   for row in rows[if columns.are_named { 1 } else { 0 }..] {
-    review = review_in(row.cells, columns, separator) catch problem {
-      paste.bad_lines.push(BadLine { number: row.line, problem })
-      continue
-    }
-
-    if review.text.is_empty() { paste.wordless += 1 } else { paste.reviews.push(review) }
-  }
-
-  if stuck_at is some(number) {
-    paste.bad_lines.push(BadLine { number, problem: :unreadable })
+    paste.add(row, columns, separator)
+    paste.bad_lines += swallowed_by(row, columns, separator)
   }
 
   paste
+}
+
+fn Paste.add(edit self, row: Row, columns: Columns, separator: csv.Separator) {
+  review = review_in(row.cells, columns, separator) catch problem {
+    @bad_lines.push(BadLine { number: row.line, problem })
+    return
+  }
+
+  if review.text.is_empty() { @wordless += 1 } else { @reviews.push(review) }
+}
+
+// Two stray quotation marks make sound CSV of all that's between them. Only the reader can tell
+// that from one long review, so she's told of each further line that looks like a review itself.
+fn swallowed_by(row: Row, columns: Columns, separator: csv.Separator) -> List<BadLine> {
+  if row.lines.size == 1 { return [] }
+
+  var alike = List<BadLine>()
+  for at, line in row.lines {
+    review = review_in(unquoted_cells(line, separator), columns, separator) catch _ { continue }
+    if review.text.is_empty() { continue }
+    alike.push(BadLine { number: row.line + at, problem: :inside_quotes })
+  }
+
+  alike[min(1, alike.size)..]
 }
 
 // A text box does this to whatever is put in it, so a file has to be read in the same way.
@@ -82,16 +95,51 @@ fn separator_of(pasted: Str) -> csv.Separator {
   ','
 }
 
-// Returns the rows that aren't blank, and the line at which reading had to stop, if it did.
-fn rows_of(pasted: Str, separator: csv.Separator, quotes: csv.QuoteMode) -> (List<Row>, Int?) {
-  repaired = csv.repair(pasted, separator, csv.Leniency { quotes })
-  var reader = csv.reader(repaired, separator), rows = List<Row>()
-  loop {
-    has_row = reader.next() catch error { return (rows, error.line) }
-    if not has_row { return (rows, none) }
-    if reader.row.all(cell => cell.is_blank()) { continue }
-    rows.push(Row { line: reader.line, cells: reader.row })
+// Returns the rows that aren't blank. People's own quotation marks aren't valid CSV, so each row is
+// read by itself, and a line that doesn't begin a sound one is taken as it stands.
+fn rows_of(pasted: Str, separator: csv.Separator) -> List<Row> {
+  lines = pasted.lines()
+  var rows = List<Row>(), start: Size = 0
+  while start < lines.size {
+    var own = lines[start..start + lines_in_row(lines[start..], separator)].map(line => "{line}")
+    cells = csv_cells(own.join("\n"), separator) catch _ {
+      own.truncate(1)
+      unquoted_cells(own[0], separator)
+    }
+
+    if cells.any(cell => not cell.is_blank()) {
+      rows.push(Row { line: start + 1, lines: own, cells })
+    }
+
+    start += own.size
   }
+
+  rows
+}
+
+// A row goes on for as long as a line ends inside quotation marks.
+fn lines_in_row(lines: [Str], separator: csv.Separator) -> Size {
+  if not ends_in_quotes(lines[0], separator) { return 1 }
+  for at in 1..lines.size {
+    if not ends_in_quotes("\"{lines[at]}", separator) { return at + 1 }
+  }
+
+  1
+}
+
+fn ends_in_quotes(line: Str, separator: csv.Separator) -> Bool {
+  if not line.has('"') { return false }
+  _ = csv_cells(line, separator) catch error { return error.kind == :unclosed_quote }
+  false
+}
+
+fn csv_cells(row: Str, separator: csv.Separator) -> List<Text> fails csv.ParseError {
+  repaired = csv.repair(row, separator, csv.Leniency { quotes: :allow_stray })
+  csv.rows(repaired, separator).first() else []
+}
+
+fn unquoted_cells(line: Str, separator: csv.Separator) -> List<Text> {
+  line.split(separator).list().map(cell => "{cell}")
 }
 
 fn named_columns(cells: [Text]) -> Columns? {
