@@ -1,3 +1,5 @@
+import ./estimate { Tally, estimate }
+
 expect [0, 4, 5, 125, 994, 995, 1000].map(part => percent(part, 1000))
   == ["0%", "<1%", "1%", "13%", "99%", ">99%", "100%"]
 
@@ -46,4 +48,13 @@ test "rounding never gives more reviews than there are" {
 
   expect likely_count(it) == 996
   expect likely_count(Estimate { ..it, population: 1096, unknown: 100, high: 1_096_000 }) == 996
+}
+
+fn count_for(size: Size, read: Size, hits: Size) -> Int? {
+  estimate([Tally { size, read, hits }]).map(it => likely_count(it))
+}
+
+test "rounding never gives fewer reviews than were seen, or more than there could be" {
+  expect count_for(110, 109, 104) == 104
+  expect count_for(300, 299, 105) == 106
 }
