@@ -1,5 +1,5 @@
 // How numbers are written. Rounding never turns "a few" into 0%, or "nearly all" into 100%.
-import ./estimate { Estimate, per_review }
+import ./estimate { Estimate, Tally, estimate, per_review }
 
 pub fn percent(part: Int, whole: Int) -> Text {
   require 0 <= part <= whole and whole > 0
@@ -46,9 +46,28 @@ pub fn range(it: Estimate) -> Text {
 // An estimate is given to two figures, since any more would only look precise.
 pub fn likely_count(it: Estimate) -> Int {
   claim result <= it.population - it.unknown
+  claim if has_room_for_a_count(it) { is_in_range(result, it) }
 
   var step = 1
   while it.low != it.high and it.likely >= 100 * step * per_review { step *= 10 }
   rounded = (it.likely + step * per_review / 2) / (step * per_review) * step
   min(rounded, it.population - it.unknown)
+}
+
+spec fn has_room_for_a_count(it: Estimate) -> Bool {
+  it.low % 1000 == 0
+    and it.high % 1000 == 0
+    and it.low + 1000 * it.unknown <= it.high <= 1000 * it.population
+}
+
+// The count is of the known groups, so it leaves room for all the unknown reviews on top.
+spec fn is_in_range(count: Int, it: Estimate) -> Bool {
+  it.low <= 1000 * count and 1000 * (count + it.unknown) <= it.high
+}
+
+// Rounding never takes a count out of its range, so it can't contradict what was read.
+pub proof fn every_count_is_in_range(tallies: [Tally]) {
+  claim if estimate(tallies) returns some(it) and likely_count(it) returns count {
+    is_in_range(count, it)
+  }
 }
