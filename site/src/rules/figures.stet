@@ -43,7 +43,8 @@ pub fn range(it: Estimate) -> Text {
   "{low}–{high}%"
 }
 
-// An estimate is given to two figures, since any more would only look precise.
+// An estimate is given to two figures, since any more would only look precise, unless that would
+// take it out of its range.
 pub fn likely_count(it: Estimate) -> Int {
   claim result <= it.population - it.unknown
   claim if has_room_for_a_count(it) { is_in_range(result, it) }
@@ -51,7 +52,8 @@ pub fn likely_count(it: Estimate) -> Int {
   var step = 1
   while it.low != it.high and it.likely >= 100 * step * per_review { step *= 10 }
   rounded = (it.likely + step * per_review / 2) / (step * per_review) * step
-  min(rounded, it.population - it.unknown)
+  most = min(it.high / per_review, it.population) - it.unknown
+  min(max(rounded, it.low / per_review), most)
 }
 
 spec fn has_room_for_a_count(it: Estimate) -> Bool {
