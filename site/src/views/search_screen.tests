@@ -12,6 +12,18 @@ test "a search looks through every review, dealt or not, and shows where it matc
   expect tab.texts(css("tbody tr:first-child mark")) == ["Far", "ads"]
 }
 
+test "the search screen doesn't open on the cards that are dealt next" {
+  tab = start_with(List.filled_by(200, number => "3,1.0,Number{number}").join("\n"))
+  var dealt = List<Text>()
+  for _ in 0..3 {
+    dealt += tab.texts(css(".passage"))
+    tab.click("Nothing to mark")
+  }
+
+  tab.click("Search")
+  expect dealt.size == 3 and tab.texts(css(".result"))[..3] != dealt
+}
+
 test "marking search results changes no estimate, and leaves an unknown group unknown" {
   set_time_limit(120s)
   tab = start_with(launch())
