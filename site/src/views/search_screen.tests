@@ -1,4 +1,5 @@
 import test_tabs { BrowserTab, css, role, wait }
+import ../rules/groups { Grouping, Review, shuffled_groups }
 import ../steps { launch, mark, open_result, read_two, start_with, word }
 
 with test_tabs
@@ -22,6 +23,20 @@ test "the search screen doesn't open on the cards that are dealt next" {
 
   tab.click("Search")
   expect dealt.size == 3 and tab.texts(css(".result"))[..3] != dealt
+}
+
+// Each number is a review. With so few of each part, many share a group or their text.
+test "what's listed says nothing about the shuffle" (numbers: List<u8>, grouping: Grouping) {
+  reviews = numbers.map(n => Review { stars: n % 2 + 1, version: "1.{n % 3}", text: "No{n % 5}" })
+  listings = [1, 2, 3].map(seed => {
+    groups = shuffled_groups(reviews, grouping, 1, seed)
+    rows = rows_of(groups)
+    expect rows.all(row => groups[row.place.group].deck[row.place.depth].text == row.text)
+    expect Set.of(rows.map(row => row.place)).size == reviews.size
+    rows.map(row => (row.text, row.stars, row.version))
+  })
+
+  expect listings.all(listing => listing == listings[0])
 }
 
 test "marking search results changes no estimate, and leaves an unknown group unknown" {
