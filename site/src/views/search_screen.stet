@@ -22,10 +22,14 @@ const columns = [
   column("version", "Version", filter: true, width: 110, searchable: false),
 ]
 
+// A group is listed by its text, since its deck's order would give away the next cards.
 fn rows_of(groups: [Group]) -> List<Row> {
   var rows = List<Row>()
   for group in in_order(groups) {
-    for depth, review in groups[group].deck {
+    deck = groups[group].deck
+    depths = List.filled_by(deck.size, at => Size(at))
+    for depth in depths.sorted_by(at => (deck[at].text[..], deck[at].version[..])) {
+      review = deck[depth]
       version = version_name(review.version)
       rows.push(Row {
         place: Place { group, depth },
