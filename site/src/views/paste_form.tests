@@ -29,6 +29,21 @@ test "a UTF-16 export is opened, and a picture is turned down" {
   expect tab.count(role(:alert)) == 0
 }
 
+test "a CSV in Excel's older encoding gets advice that would work" {
+  tab = open_tab("/")
+  tab.add_file("excel.csv", "text/csv", concat(["1,1.0,It", [u8(0x92)], "s slow"]))
+  tab.drop_files("Reviews", ["excel.csv"])
+  expect tab.has_text(role(:alert), "CSV UTF-8")
+}
+
+test "two files that are dropped together aren't taken for just the first" {
+  tab = open_tab("/")
+  tab.add_file("may.csv", "text/csv", "5,1.0,Good".bytes)
+  tab.add_file("june.csv", "text/csv", "1,1.1,Bad".bytes)
+  tab.drop_files("Reviews", ["may.csv", "june.csv"])
+  expect tab.is_disabled("Shuffle and deal") and tab.has_text(role(:alert), "one file at a time")
+}
+
 test "the same paste is shuffled differently each time" {
   set_time_limit(120s)
   tab = open_tab("/")
