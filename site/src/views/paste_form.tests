@@ -44,6 +44,48 @@ test "two files that are dropped together aren't taken for just the first" {
   expect tab.is_disabled("Shuffle and deal") and tab.has_text(role(:alert), "one file at a time")
 }
 
+type Encoding = utf8 | marked_utf8 | utf16_little | utf16_big | latin1
+
+// The text has no character above 255.
+fn encoded(text: Str, encoding: Encoding) -> List<u8> {
+  marked: Text = if encoding is :utf8 | :latin1 { text } else { "\u{feff}{text}" }
+  var bytes = List<u8>()
+  for char in marked.chars {
+    match encoding {
+      :utf8 | :marked_utf8 => bytes.extend("{char}")
+      :utf16_little => bytes.put_le16(u16(Int(char)))
+      :utf16_big => bytes.put_be16(u16(Int(char)))
+      :latin1 => bytes.push(u8(Int(char)))
+    }
+  }
+
+  bytes
+}
+
+test "whatever files are dropped, they're read in full or the form says what would work" {
+  set_time_limit(120s)
+  for encoding in Encoding.all {
+    for count in 1..=2 {
+      tab = open_tab("/", browser: "{encoding.name}-{count}")
+      names = List.filled_by(count, at => "{at}.csv")
+      for name in names {
+        tab.add_file(name, "text/csv", encoded("1,1.0,Très cher", encoding))
+      }
+
+      tab.drop_files("Reviews", names)
+      if count > 1 or encoding is :utf16_big | :latin1 {
+        advice: Text = if count > 1 { "one file at a time" } else { "CSV UTF-8" }
+        expect tab.is_disabled("Shuffle and deal") and tab.has_text(role(:alert), advice)
+      } else {
+        expect tab.value("Reviews").ends_with("1,1.0,Très cher") and tab.count(role(:alert)) == 0
+        expect tab.texts(css(".summary")) == ["1 review in 1 group"]
+      }
+
+      tab.close()
+    }
+  }
+}
+
 test "the same paste is shuffled differently each time" {
   set_time_limit(120s)
   tab = open_tab("/")
