@@ -30,13 +30,17 @@ pub view PasteForm(children: view(), on.dealt) {
   live reviews = if @skips_repeats { @fresh } else { @paste.reviews }
   live group_count = Set.of(@reviews.map(review => label_of(review, @grouping, 1))).size
 
-  action open_file(file: File) {
+  action open_files(files: List<File>) {
     restart if running
 
-    if await text_of(file) is some(text) {
+    file = files.first() else return
+    if files.size > 1 {
+      @file_problem =
+        "Open one file at a time. Once it's dealt, the next can go in with Add reviews."
+    } else if await text_of(file) is some(text) {
       (@pasted, @file_problem) = (text, "")
     } else {
-      @file_problem = "That file isn't text. Save it as CSV, and try again."
+      @file_problem = "That file couldn't be read. Save it as “CSV UTF-8”, and try again."
     }
   }
 
@@ -48,7 +52,7 @@ pub view PasteForm(children: view(), on.dealt) {
   }
 
   <form class="stack" on.submit={submit()}>
-    <uploads.DropZone on.files={if value.first() is some(file) { open_file(file) }}>
+    <uploads.DropZone on.files={open_files(value)}>
       <label>
         "Reviews"
         <textarea
@@ -67,7 +71,7 @@ pub view PasteForm(children: view(), on.dealt) {
         class="small"
         accept=".csv,.tsv,.txt"
         multiple={false}
-        on.files={if value.first() is some(file) { open_file(file) }}
+        on.files={open_files(value)}
       >
         <Icon name={icons.file_up}/>"Open a CSV"
       </uploads.FileButton>

@@ -19,7 +19,7 @@ test "a UTF-16 export is opened, and a picture is turned down" {
   tab = open_tab("/")
   tab.add_file("cat.png", "image/png", [0x89, 0x50, 0xff])
   tab.drop_files("Reviews", ["cat.png"])
-  expect tab.is_visible("That file isn't text. Save it as CSV, and try again.")
+  expect tab.is_visible("That file couldn't be read. Save it as “CSV UTF-8”, and try again.")
 
   var wide: List<u8> = [0xff, 0xfe]
   for byte in "Star Rating,Review Text\n4,Nice".bytes { wide.put_le16(byte) }
