@@ -15,3 +15,9 @@ expect suggest_topic("", earlier) == ""
 
 expect topic_named("  crashes ", ["Art", "Crashes"]) == "Crashes"
 expect topic_named("iPad   layout", ["Art"]) == "iPad layout"
+
+test "typing a topic's name finds it, however its accents were encoded" {
+  (highlighted, typed): (Text, Text) = each(("İnternet", "İnternet"), ("qualite\u{301}", "Qualité"))
+  suggested = suggest_topic(highlighted, [])
+  expect topic_named(typed, [suggested]) == suggested
+}
