@@ -9,11 +9,12 @@ pub table Verdict | label: Str  | plural: Str {
 // What's counted, such as complaints about crashes or praise for the art.
 pub data Theme { topic: Text, verdict: Verdict }
 
-// The sample never takes its spelling from a search, so the two may differ in case.
+// The sample never takes its spelling from a search, so the two may differ in case, or in how an
+// accent is encoded.
 pub fn is_same_topic(one: Str, other: Str) -> Bool {
   claim if one == other { result }
 
-  one == other or unicode.equals_no_case(one, other)
+  one == other or unicode.name_key(one) == unicode.name_key(other)
 }
 
 pub fn Theme.is_like(self, other: Theme) -> Bool {
