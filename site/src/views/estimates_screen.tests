@@ -111,3 +111,12 @@ test "Keep reading deals a card from each group that the sample missed" {
   for button in ["Estimates", "Keep reading"] { tab.click(button) }
   expect tab.is_visible("Review 1 of 33")
 }
+
+test "the keyboard can find out what a small tile counts" {
+  set_time_limit(120s)
+  tab = read_four()
+  tab.focus("Rename or merge")
+  tab.press("tab")
+  wait(1s)
+  expect tab.texts(role(:tooltip)) == ["1★ on 1.0, 30 reviews: 1 of 1"]
+}
