@@ -120,3 +120,13 @@ test "the keyboard can find out what a small tile counts" {
   wait(1s)
   expect tab.texts(role(:tooltip)) == ["1★ on 1.0, 30 reviews: 1 of 1"]
 }
+
+// The sizes of the unknown groups, which a share's "+ ?" sums up, are in the Groups table too.
+test "every other tooltip on the estimates can be reached by the keyboard" {
+  set_time_limit(120s)
+  tab = start_with(launch())
+  read_two(tab)
+  tab.click("Estimates")
+  tips = tab.count(css("main [data-tip]")) - tab.count(css("main .share [data-tip]"))
+  expect tips > 0 and tab.count(css("main [data-tip][tabindex='0'], main button[data-tip]")) == tips
+}
