@@ -27,6 +27,8 @@ pub view Mosaic(tallies: [Tally] = [], ...div) {
   </div>
 }
 
+// A small tile's tally is only in its tooltip, so the keyboard stops there. Its other figures are in
+// the Groups table.
 view GroupTile(group: Size, tally: Tally?) {
   live about = coverage_of(store.study, group)
   live caption: Text = match tally {
@@ -42,6 +44,7 @@ view GroupTile(group: Size, tally: Tally?) {
     class.unknown={@about.read == 0}
     style.flex-grow={@about.size}
     role="img"
+    tabindex={if tally is not none { 0 }}
     aria-label={@description}
     data-tip={@description}
   >
