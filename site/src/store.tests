@@ -90,3 +90,34 @@ test "work that a tab saves just after another has added a batch doesn't lose th
   expect tab.is_visible("Nothing has been read in 2 groups with 60 reviews (40% of all).")
   expect tab.texts(css("tbody .share")) == ["20% + ?", "60% + ?"]
 }
+
+fn numbered(count: Size) -> Text {
+  List.filled_by(count, n => "1,1.0,Thing{n} is bad").join("\n")
+}
+
+// Files the card under its own first word, so that a mark on the wrong review shows.
+fn read_numbered(tab: BrowserTab) {
+  mark(tab, tab.texts(css(".word"))[0], "bad", "Complaint")
+  tab.click("Next")
+}
+
+fn start_over_with(tab: BrowserTab, pasted: Str) {
+  for button in ["More", "Start over…", "Erase everything"] { tab.click(button) }
+  tab.paste("Reviews", pasted)
+  tab.click("Shuffle and deal")
+}
+
+test "marks that a tab couldn't save don't land on the study that another tab starts" {
+  set_time_limit(120s)
+  (tab, other) = (start_with(numbered(40)), open_tab("/"))
+  tab.set_storage_full(true)
+  read_numbered(tab)
+  wait(1s)
+  tab.set_storage_full(false)
+  start_over_with(other, numbered(40))
+  wait(1s)
+  tab.click("Nothing to mark")
+  wait(1s)
+  other.click("Report")
+  expect other.has_text(css(".paper"), "1 out of 40") and other.texts(css(".entry h3")) == []
+}
