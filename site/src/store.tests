@@ -121,3 +121,28 @@ test "marks that a tab couldn't save don't land on the study that another tab st
   other.click("Report")
   expect other.has_text(css(".paper"), "1 out of 40") and other.texts(css(".entry h3")) == []
 }
+
+test "whatever a tab couldn't save, it's never mixed with another tab's new study" {
+  set_time_limit(240s)
+  (has_batch, new_size) = each((false, 40), (false, 25), (true, 40), (true, 25))
+  (tab, other) = (start_with(numbered(40)), open_tab("/"))
+  tab.set_storage_full(true)
+  read_numbered(tab)
+  if has_batch {
+    prepare_batch(tab)
+    tab.click("Shuffle and deal")
+  }
+
+  wait(1s)
+  tab.set_storage_full(false)
+  start_over_with(other, numbered(new_size))
+  wait(1s)
+  read_numbered(tab)
+  wait(1s)
+
+  // Either study may win, but each of its marks is on the review that it was made on.
+  other.reload()
+  other.click("Report")
+  topics = other.texts(css(".entry h3"))
+  expect topics.size > 0 and other.texts(css("blockquote")) == topics.map(it => "{it} is bad")
+}
