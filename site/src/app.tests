@@ -1,5 +1,5 @@
 import test_tabs { css, open_tab, role, wait }
-import ./steps { launch, mark, read_two, start_with }
+import ./steps { launch, mark, read_two, start_with, work_file }
 
 with test_tabs
 
@@ -58,7 +58,7 @@ test "nothing that's pressed at random breaks the page" {
 test "a damaged save is reported, and the study that replaces it isn't taken for the example" {
   tab = open_tab("/")
   tab.click("Try an example launch")
-  tab.store_file("study/work", "not JSON".bytes)
+  tab.store_file(work_file(tab), "not JSON".bytes)
   tab.reload()
   expect tab.has_text(role(:alert), "couldn't be read")
   tab.paste("Reviews", launch())

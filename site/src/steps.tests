@@ -43,3 +43,10 @@ pub fn open_result(tab: BrowserTab, words: Str) {
   wait(1s)
   tab.click(css("tbody tr:first-child .result"))
 }
+
+// Returns the name of the file in which the open study's work is saved.
+pub fn work_file(tab: BrowserTab) -> Text {
+  wait(1s)
+  saved = tab.stored_file("study/work_key") else panic("the study has been saved")
+  "study/{saved.text().split('"').list().last_where(it => it.starts_with("work-")) else "work"}"
+}

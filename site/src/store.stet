@@ -9,7 +9,7 @@ import ./rules/marks { Mark }
 import ./rules/study { Decks, Source, Study, Work }
 import ./rules/topics { Vocabulary }
 
-type Part = decks(Decks) | work(Work) | example_flag
+type Part = decks(Decks) | work(Work) | example_flag | work_key(Text)
 Part is Json
 
 data Backup { decks: Decks, work: Work }
@@ -40,7 +40,7 @@ task load_at_start {
 
 fn load() {
   saved = saved_study()
-  @was_unreadable = saved is none and (@shelf.all.size > 0 or @shelf.unreadable.size > 0)
+  @was_unreadable = saved is none and (@shelf.all.has("decks") or @shelf.unreadable.size > 0)
   @study = saved else Study(:version_and_stars)
   @is_example = saved is not none and @shelf.all.has("example")
   @edition += 1
@@ -49,23 +49,41 @@ fn load() {
 
 fn saved_study() -> Study? {
   some(:decks(decks)) = @shelf.all.get("decks") else return none
-  some(:work(saved)) = @shelf.all.get("work") else return none
+  some(:work(saved)) = @shelf.all.get(work_key()) else return none
   var work = copy saved
   work.catch_up(decks)
   Study.restore(decks, work)
 }
 
-fn save_work() { @shelf.set("work", :work(@study.work())) }
+// Each study keeps its work under a key of its own, so a save that comes late from another tab
+// can't put one study's marks on another's reviews. An older study has just "work".
+fn work_key() -> Text {
+  if @shelf.all.get("work_key") is some(:work_key(key)) { key } else { "work" }
+}
+
+fn save_work() { @shelf.set(work_key(), :work(@study.work())) }
 
 fn save_all() {
   @shelf.set("decks", :decks(@study.decks()))
+  @shelf.set("work_key", :work_key(work_key()))
   if @is_example { @shelf.set("example", :example_flag) } else { @shelf.remove("example") }
   save_work()
   @was_unreadable = false
 }
 
+fn clear_shelf() {
+  for key in @shelf.all.keys() + @shelf.unreadable { @shelf.remove(key) }
+}
+
+fn begin(take new_study: Study) {
+  clear_shelf()
+  @shelf.set("work_key", :work_key("work-{Random.below(1 << 53)}"))
+  @study = new_study
+}
+
 pub fn open_example() {
-  (@study, @is_example) = (example_study(), true)
+  begin(example_study())
+  @is_example = true
   save_all()
 }
 
@@ -76,13 +94,13 @@ pub fn backup() -> Text {
 // Returns false, and changes nothing, if the text isn't a sound backup.
 pub fn restore_backup(text: Str) -> Bool {
   saved = json.try_decode<Backup>(text) else return false
-  @study = Study.restore(saved.decks, saved.work) else return false
+  begin(Study.restore(saved.decks, saved.work) else return false)
   save_all()
   true
 }
 
 pub fn erase() {
-  for name in ["decks", "work", "example"] { @shelf.remove(name) }
+  clear_shelf()
   load()
 }
 
@@ -90,7 +108,7 @@ pub fn erase() {
 pub fn add_batch(reviews: [Review], grouping: Grouping, cards: Size) {
   claim after Study.deal returned _ { save_all called }
 
-  if @study.groups.is_empty() { @study = Study(grouping) }
+  if @study.groups.is_empty() { begin(Study(grouping)) }
   @study.add_batch(reviews, Random.below(1 << 53))
   @study.deal(cards)
   save_all()

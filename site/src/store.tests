@@ -1,5 +1,5 @@
 import test_tabs { BrowserTab, css, open_tab, role, wait }
-import ./steps { launch, mark, open_result, read_two, start_with }
+import ./steps { launch, mark, open_result, read_two, start_with, work_file }
 
 with test_tabs
 
@@ -77,14 +77,13 @@ test "work that a tab saves just after another has added a batch doesn't lose th
   set_time_limit(120s)
   tab = start_with(launch())
   read_two(tab)
-  wait(1s)
-  stale = tab.stored_file("study/work") else panic("the work has been saved")
+  stale = tab.stored_file(work_file(tab)) else panic("the work has been saved")
   prepare_batch(tab)
   tab.click("Shuffle and deal")
   wait(1s)
 
   // This is the save of a tab that has yet to hear of the batch.
-  tab.store_file("study/work", stale.body)
+  tab.store_file(work_file(tab), stale.body)
   if each(false, true) { tab.reload() } else { wait(1s) }
   tab.click("Estimates")
   expect tab.is_visible("Nothing has been read in 2 groups with 60 reviews (40% of all).")
@@ -145,4 +144,27 @@ test "whatever a tab couldn't save, it's never mixed with another tab's new stud
   other.click("Report")
   topics = other.texts(css(".entry h3"))
   expect topics.size > 0 and other.texts(css("blockquote")) == topics.map(it => "{it} is bad")
+}
+
+test "an older study, whose work has no key of its own, still opens, saves and is erased" {
+  set_time_limit(120s)
+  tab = start_with(launch())
+  read_two(tab)
+  name = work_file(tab)
+  work = tab.stored_file(name) else panic("the work has been saved")
+  tab.store_file("study/work", work.body)
+  for file in ["study/work_key", name] { tab.store_file(file, none) }
+  tab.reload()
+  tab.click("Nothing to mark")
+  tab.reload()
+  expect tab.is_visible("Review 4 of 30")
+
+  prepare_batch(tab)
+  tab.click("Shuffle and deal")
+  tab.reload()
+  expect tab.is_visible("3 of 150 reviews read")
+
+  for button in ["More", "Start over…", "Erase everything"] { tab.click(button) }
+  wait(1s)
+  expect ["decks", "work", "work_key"].all(key => tab.stored_file("study/{key}") is none)
 }

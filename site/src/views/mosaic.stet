@@ -27,8 +27,8 @@ pub view Mosaic(tallies: [Tally] = [], ...div) {
   </div>
 }
 
-// A small tile's tally is only in its tooltip, so the keyboard stops there. Its other figures are in
-// the Groups table.
+// A small tile's tally is only in its tooltip, so the keyboard stops there. Its other figures are
+// in the Groups table.
 view GroupTile(group: Size, tally: Tally?) {
   live about = coverage_of(store.study, group)
   live caption: Text = match tally {
