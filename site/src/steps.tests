@@ -17,6 +17,9 @@ pub fn start_with(pasted: Str) -> BrowserTab {
   tab
 }
 
+// This is an answer to the form's question about reviews that match earlier ones.
+pub fn only_new() -> Text { css("input[value=only_new]") }
+
 pub fn word(text: Str) -> Text { css(".word", text: text) }
 
 // Clicks the feature and the judgment, and then the verdict's button.

@@ -1,4 +1,5 @@
-import test_tabs { css, open_tab, role }
+import test_tabs { BrowserTab, css, open_tab, role }
+import ../steps { mark, only_new }
 
 with test_tabs
 
@@ -98,4 +99,34 @@ test "the same paste is shuffled differently each time" {
   }
 
   expect first_cards.size > 1
+}
+
+const praise = "5,1.0,Great game\n".repeat(40)
+const monday = "1,1.0,The crashes are constant\n".repeat(10) + praise
+
+const tuesday =
+  List.filled_by(10, n => "1,1.0,The crashes are constant on level {n}\n").join("") + praise
+
+// Deals all of Monday's reviews, and then pastes another batch.
+fn paste_after_monday(pasted: Str) -> BrowserTab {
+  tab = open_tab("/")
+  tab.paste("Reviews", monday)
+  for button in ["Shuffle and deal", "Add reviews"] { tab.click(button) }
+  tab.paste("Reviews", pasted)
+  tab
+}
+
+test "other players' reviews all count, though they match earlier ones" {
+  set_time_limit(240s)
+  tab = paste_after_monday(tuesday)
+  expect tab.is_disabled("Shuffle and deal")
+  tab.click(only_new())
+  tab.click("Shuffle and deal")
+  for _ in 0..100 {
+    if tab.has_text(css(".passage"), "crashes") { mark(tab, "crashes", "constant", "Complaint") }
+    tab.press("n")
+  }
+
+  tab.click("Estimates")
+  expect tab.texts(css("tbody tr")) == ["Crashes 20% exact 20 of 100"]
 }
