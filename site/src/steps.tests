@@ -17,7 +17,9 @@ pub fn start_with(pasted: Str) -> BrowserTab {
   tab
 }
 
-// This is an answer to the form's question about reviews that match earlier ones.
+// These are the answers to the form's question about reviews that match earlier ones.
+pub fn includes_earlier() -> Text { css("input[value=includes_earlier]") }
+
 pub fn only_new() -> Text { css("input[value=only_new]") }
 
 pub fn word(text: Str) -> Text { css(".word", text: text) }

@@ -1,5 +1,5 @@
 import test_tabs { BrowserTab, css, open_tab, role }
-import ../steps { mark, only_new }
+import ../steps { includes_earlier, mark, only_new, start_with }
 
 with test_tabs
 
@@ -129,4 +129,106 @@ test "other players' reviews all count, though they match earlier ones" {
 
   tab.click("Estimates")
   expect tab.texts(css("tbody tr")) == ["Crashes 20% exact 20 of 100"]
+}
+
+// Each of the others differs from the first in just one way.
+table Line      | written: Str {
+  great         | "5,1.0,Great game"
+  other_stars   | "4,1.0,Great game"
+  other_version | "5,1.1,Great game"
+  other_text    | "5,1.0,Great art"
+}
+
+type Lines = List<Line> where 1 <= it.size <= 4
+type Answer = unsaid | earlier | new
+
+// The reader brings in some lines, may answer if she's asked, and may then try to deal.
+data Turn { lines: Lines, is_file: Bool, answer: Answer, deals: Bool }
+type Turns = List<Turn> where 2 <= it.size <= 4
+
+fn open_file(tab: BrowserTab, text: Str) {
+  tab.add_file("reviews.csv", "text/csv", text.bytes)
+  tab.drop_files("Reviews", ["reviews.csv"])
+}
+
+fn is_unanswered(tab: BrowserTab) -> Bool {
+  tab.is_disabled("Shuffle and deal")
+    and not tab.is_checked(includes_earlier())
+    and not tab.is_checked(only_new())
+}
+
+test "a review is left out only if the reader said that its own paste includes earlier ones" (
+  turns: Turns,
+) {
+  set_time_limit(240s)
+  var study: List<Line> = [:great, :great]
+  tab = start_with(study.map(line => line.written).join("\n"))
+  for number, turn in turns {
+    if tab.count(css("dialog")) == 0 { tab.click("Add reviews") }
+
+    // The blank lines make each turn's text differ from the last one's.
+    text = turn.lines.map(line => line.written).join("\n") + "\n".repeat(number)
+    if turn.is_file { open_file(tab, text) } else { tab.type("Reviews", text) }
+
+    var unmatched = turn.lines.map(line => line)
+    for line in study {
+      if unmatched.find(line) is some(at) { _ = unmatched.remove(at) }
+    }
+
+    var added = turn.lines.map(line => line)
+    if unmatched.size == added.size {
+      expect tab.count(role(:radio)) == 0
+    } else {
+      expect is_unanswered(tab)
+      if turn.answer != :unsaid {
+        tab.click(if turn.answer == :new { only_new() } else { includes_earlier() })
+      }
+
+      added = match turn.answer {
+        :unsaid => []
+        :earlier => unmatched
+        :new => added
+      }
+    }
+
+    expect tab.is_disabled("Shuffle and deal") == added.is_empty()
+    if turn.deals {
+      // This goes around the button, so it's tried even while that's disabled.
+      tab.fire_event(css("form"), "submit")
+      study += added
+    }
+
+    expect tab.texts(css("aside h2"))[0] == "0 of {study.size} reviews read"
+  }
+}
+
+type Change = typing | typing_and_undoing | same_file | unreadable_file | dealing | cancel | escape
+
+test "an answer never outlasts its paste" {
+  set_time_limit(240s)
+  (answer, pasted) = (each(includes_earlier(), only_new()), "5,1.0,Great game\n".repeat(3))
+  tab = start_with("5,1.0,Great game")
+  tab.add_file("cat.png", "image/png", [0x89, 0x50, 0xff])
+  tab.click("Add reviews")
+  tab.paste("Reviews", pasted)
+  for change in Change.all {
+    tab.click(answer)
+    expect tab.is_checked(answer)
+    match change {
+      :typing => tab.press_in("Reviews", "enter")
+      :typing_and_undoing => for key in ["x", "backspace"] { tab.press_in("Reviews", key) }
+      :same_file => open_file(tab, tab.value("Reviews"))
+      :unreadable_file => tab.drop_files("Reviews", ["cat.png"])
+      :dealing => tab.click("Shuffle and deal")
+      :cancel => tab.click("Cancel")
+      :escape => tab.press("escape")
+    }
+
+    if change is :dealing | :cancel | :escape {
+      tab.click("Add reviews")
+      tab.paste("Reviews", pasted)
+    }
+
+    expect is_unanswered(tab)
+  }
 }
