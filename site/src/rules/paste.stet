@@ -207,6 +207,33 @@ pub fn pasted_before(groups: [Group]) -> List<Review> {
   groups.flat_map(group => group.deck).map(it => Review { ..it, text: with_plain_breaks(it.text) })
 }
 
+// The text can't say whether a match is the same review or another player's, so the reader does.
+pub table PasteKind | text: Str {
+  includes_earlier  | "It includes reviews that I've pasted before"
+  only_new          | "It has only new reviews"
+}
+
+// Returns the reviews that a paste adds, or none until the reader has said which kind it is.
+pub fn reviews_to_add(reviews: [Review], earlier: [Review], kind: PasteKind?) -> List<Review>? {
+  claim (result is none) == (kind is none and any it in reviews { earlier.has(it) })
+  claim if result is some(added) and kind == :includes_earlier {
+    every it: Review {
+      added.count_of(it) == max(0, reviews.count_of(it) - earlier.count_of(it))
+    }
+  }
+
+  // No player's review is lost without the reader's word.
+  claim if result is some(added) and kind != :includes_earlier { added == reviews }
+
+  if kind == :includes_earlier { return without_repeats(reviews, earlier) }
+  if kind is none {
+    known = Set.of(earlier)
+    if reviews.any(it => known.has(it)) { return none }
+  }
+
+  reviews
+}
+
 // Returns the reviews that aren't among `earlier`. Each earlier one cancels just one that's the
 // same, since many players really do write only "Great game".
 pub fn without_repeats(reviews: [Review], earlier: [Review]) -> List<Review> {

@@ -4,7 +4,9 @@ import icons { Icon }
 import uploads
 import ../rules/figures
 import ../rules/groups { label_of }
-import ../rules/paste { Paste, pasted_before, read_paste, without_repeats }
+import ../rules/paste {
+  Paste, PasteKind, pasted_before, read_paste, reviews_to_add, without_repeats,
+}
 import ../store
 
 const sample_sizes: List<Size> = [30, 60, 100, 200]
@@ -20,25 +22,29 @@ const placeholder = """
 pub view PasteForm(children: view(), on.dealt) {
   var pasted = ""
   var grouping = store.study.grouping
-  var skips_repeats = true
   var cards: Size = 60
   var file_problem = ""
 
+  // The reader's answer is for one paste alone, so whatever changes the text has to clear it.
+  var kind: PasteKind? = none
+
   live paste = read_paste(@pasted)
-  live fresh = without_repeats(@paste.reviews, pasted_before(store.study.groups))
-  live repeats = @paste.reviews.size - @fresh.size
-  live reviews = if @skips_repeats { @fresh } else { @paste.reviews }
+  live earlier = pasted_before(store.study.groups)
+  live matches = @paste.reviews.size - without_repeats(@paste.reviews, @earlier).size
+  live to_add = reviews_to_add(@paste.reviews, @earlier, @kind)
+  live reviews = @to_add else []
   live group_count = Set.of(@reviews.map(review => label_of(review, @grouping, 1))).size
 
   action open_files(files: List<File>) {
     restart if running
 
     file = files.first() else return
+    @kind = none
     if files.size > 1 {
       @file_problem =
         "Open one file at a time. Once it's dealt, the next can go in with Add reviews."
     } else if await text_of(file) is some(text) {
-      (@pasted, @file_problem) = (text, "")
+      (@pasted, @kind, @file_problem) = (text, none, "")
     } else {
       @file_problem = "That file couldn't be read. Save it as “CSV UTF-8”, and try again."
     }
@@ -47,7 +53,7 @@ pub view PasteForm(children: view(), on.dealt) {
   fn submit() {
     if @reviews.is_empty() { return }
     store.add_batch(@reviews, @grouping, @cards)
-    @pasted = ""
+    (@pasted, @kind) = ("", none)
     on.dealt()
   }
 
@@ -57,6 +63,7 @@ pub view PasteForm(children: view(), on.dealt) {
         "Reviews"
         <textarea
           value={edit @pasted}
+          on.input={@kind = none}
           placeholder={placeholder}
           spellcheck="false"
           wrap="off"
@@ -78,11 +85,8 @@ pub view PasteForm(children: view(), on.dealt) {
     </div>
     if not @file_problem.is_empty() { <p class="alert danger" role="alert">{@file_problem}</p> }
     <LeftOut paste={@paste}/>
-    if @repeats > 0 {
-      <label>
-        <input type="checkbox" checked={edit @skips_repeats}/>
-        "Skip {figures.reviews(@repeats)} that I've pasted before"
-      </label>
+    if @matches > 0 {
+      <WhichKind size={@paste.reviews.size} matches={@matches} kind={edit @kind}/>
     }
     <div class="choices">
       <label>
@@ -108,6 +112,8 @@ pub view PasteForm(children: view(), on.dealt) {
       <p class="summary" role="status">
         if not @reviews.is_empty() {
           "{figures.reviews(@reviews.size)} in {@group_count.with_noun("group", "groups")}"
+        } else if @to_add is none {
+          "Choose an answer above"
         } else if not @pasted.is_blank() {
           "No reviews to deal"
         }
@@ -118,6 +124,28 @@ pub view PasteForm(children: view(), on.dealt) {
       </button>
     </footer>
   </form>
+}
+
+view WhichKind(size: Int, matches: Int, edit kind: PasteKind?) {
+  <fieldset class="which-kind">
+    <legend>
+      {matches.with_noun("review matches an earlier one", "reviews match earlier ones")}
+      ". Which kind of paste is this?"
+    </legend>
+    for choice in PasteKind.all {
+      added = if choice == :includes_earlier { size - matches } else { size }
+      <label>
+        <input
+          type="radio"
+          name="kind"
+          value={choice.name}
+          checked={@kind == choice}
+          on.change={@kind = choice}
+        />
+        "{choice.text} (adds {figures.reviews(added)})"
+      </label>
+    }
+  </fieldset>
 }
 
 view LeftOut(paste: Paste) {

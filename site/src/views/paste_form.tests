@@ -116,10 +116,27 @@ fn paste_after_monday(pasted: Str) -> BrowserTab {
   tab
 }
 
+// Returns the question, and then its answers.
+fn question(tab: BrowserTab) -> List<Text> { tab.texts(css(".which-kind > *")) }
+
+fn asks(matches: Int, if_earlier: Int, if_new: Int) -> List<Text> {
+  [
+    "{matches} reviews match earlier ones. Which kind of paste is this?",
+    "It includes reviews that I've pasted before (adds {if_earlier} reviews)",
+    "It has only new reviews (adds {if_new} reviews)",
+  ]
+}
+
+test "reviews that only match each other raise no question" {
+  tab = open_tab("/")
+  tab.paste("Reviews", monday)
+  expect question(tab) == [] and tab.texts(css(".summary")) == ["50 reviews in 2 groups"]
+}
+
 test "other players' reviews all count, though they match earlier ones" {
   set_time_limit(240s)
   tab = paste_after_monday(tuesday)
-  expect tab.is_disabled("Shuffle and deal")
+  expect question(tab) == asks(40, 10, 50) and is_unanswered(tab)
   tab.click(only_new())
   tab.click("Shuffle and deal")
   for _ in 0..100 {
@@ -129,6 +146,44 @@ test "other players' reviews all count, though they match earlier ones" {
 
   tab.click("Estimates")
   expect tab.texts(css("tbody tr")) == ["Crashes 20% exact 20 of 100"]
+}
+
+test "a paste that includes earlier reviews adds just the rest" {
+  tab = paste_after_monday(monday + tuesday)
+  expect question(tab) == asks(50, 50, 100)
+  for target in [includes_earlier(), "Shuffle and deal", "Groups"] { tab.click(target) }
+  expect tab.texts(css("h1")) == ["100 reviews in 4 groups"]
+  expect tab.texts(css("tbody tr > :nth-child(2)")) == ["10", "40", "10", "40"]
+}
+
+test "the same text again is either nothing new or a whole batch, as the reader says" {
+  tab = paste_after_monday(monday)
+  expect question(tab) == asks(50, 0, 50)
+  expect tab.texts(css(".summary")) == ["Choose an answer above"]
+  tab.click(includes_earlier())
+  expect tab.texts(css(".summary")) == ["No reviews to deal"]
+    and tab.is_disabled("Shuffle and deal")
+  tab.click(only_new())
+  expect tab.texts(css(".summary")) == ["50 reviews in 2 groups"]
+}
+
+test "a changed paste is asked about afresh, and not at all if nothing matches" {
+  tab = paste_after_monday(tuesday)
+  tab.click(each(includes_earlier(), only_new()))
+  tab.paste("Reviews", "3,1.0,Fine")
+  expect question(tab) == asks(40, 11, 51) and is_unanswered(tab)
+  tab.type("Reviews", "3,1.0,Fine")
+  expect question(tab) == [] and tab.texts(css(".summary")) == ["1 review in 1 group"]
+  tab.click("Shuffle and deal")
+  expect tab.is_visible("0 of 51 reviews read")
+}
+
+test "the keyboard deals only once it has answered" {
+  tab = paste_after_monday(tuesday)
+  for target in [includes_earlier(), only_new()] { tab.press_in(target, "enter") }
+  expect is_unanswered(tab)
+  for key in ["space", "enter"] { tab.press_in(only_new(), key) }
+  expect tab.is_visible("0 of 100 reviews read")
 }
 
 // Each of the others differs from the first in just one way.

@@ -1,5 +1,5 @@
 import test_tabs { BrowserTab, css, open_tab, role, wait }
-import ../steps { launch, mark, open_result, read_two, start_with }
+import ../steps { includes_earlier, launch, mark, only_new, open_result, read_two, start_with }
 
 with test_tabs
 
@@ -13,9 +13,9 @@ test "a later export adds only its new reviews, which are unknown until they're 
   read_two(tab)
   tab.click("Add reviews")
   tab.paste("Reviews", launch() + "5,1.0,Lovely art and great music.\n".repeat(100))
-  tab.click("Skip 100 reviews that I've pasted before")
+  tab.click(only_new())
   expect tab.texts(css(".summary")) == ["200 reviews in 3 groups"]
-  tab.click("Skip 100 reviews that I've pasted before")
+  tab.click(includes_earlier())
   expect tab.texts(css(".summary")) == ["100 reviews in 1 group"]
   tab.click("Shuffle and deal")
 
@@ -28,6 +28,7 @@ test "pasting the same reviews again adds nothing" {
   tab = start_with(launch())
   tab.click("Add reviews")
   tab.paste("Reviews", launch())
+  tab.click(includes_earlier())
   expect tab.is_visible("No reviews to deal") and tab.is_disabled("Shuffle and deal")
 }
 
@@ -39,6 +40,7 @@ test "a review of several lines is a repeat, whether it came from a file or was 
   tab.drop_files("Reviews", ["monday.csv"])
   for button in ["Shuffle and deal", "Add reviews"] { tab.click(button) }
   tab.paste("Reviews", sheet)
+  tab.click(includes_earlier())
   expect tab.texts(css(".summary")) == ["No reviews to deal"]
 }
 
