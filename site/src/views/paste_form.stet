@@ -35,6 +35,13 @@ pub view PasteForm(children: view(), on.dealt) {
   live reviews = @to_add else []
   live group_count = Set.of(@reviews.map(review => label_of(review, @grouping, 1))).size
 
+  // Another tab may deal these very reviews, and they'd no longer be new.
+  task ask_again {
+    restart on store.study.size()
+
+    @kind = none
+  }
+
   action open_files(files: List<File>) {
     restart if running
 

@@ -1,4 +1,4 @@
-import test_tabs { BrowserTab, css, open_tab, role }
+import test_tabs { BrowserTab, css, open_tab, role, wait }
 import ../steps { includes_earlier, mark, only_new, start_with }
 
 with test_tabs
@@ -184,6 +184,21 @@ test "the keyboard deals only once it has answered" {
   expect is_unanswered(tab)
   for key in ["space", "enter"] { tab.press_in(only_new(), key) }
   expect tab.is_visible("0 of 100 reviews read")
+}
+
+test "an answer is cleared when another tab deals a batch, but not when it reads a card" {
+  set_time_limit(120s)
+  (tab, other) = (paste_after_monday(tuesday), open_tab("/"))
+  tab.click(only_new())
+  other.click("Nothing to mark")
+  wait(1s)
+  expect tab.is_checked(only_new()) and tab.is_visible("1 of 50 reviews read")
+
+  other.click("Add reviews")
+  other.paste("Reviews", tuesday)
+  for target in [only_new(), "Shuffle and deal"] { other.click(target) }
+  wait(1s)
+  expect question(tab) == asks(50, 0, 50) and is_unanswered(tab)
 }
 
 // Each of the others differs from the first in just one way.
