@@ -302,3 +302,37 @@ test "an answer never outlasts its paste" {
     expect is_unanswered(tab)
   }
 }
+
+const no_version_warning = "No version column was found, so these reviews will have no version. "
+  + "To fix that, head the column “Version”."
+
+fn warnings(tab: BrowserTab) -> List<Text> { tab.texts(css("form .warning")) }
+
+fn dealt_groups(tab: BrowserTab) -> List<Text> {
+  for button in ["Shuffle and deal", "Groups"] { tab.click(button) }
+  tab.texts(css("tbody tr > :first-child"))
+}
+
+test "a version heading that isn't known is pointed out, and can be mended or dealt as it is" {
+  sheet = "Rating,Game Version,Review\n1,1.0,Crashes\n5,1.1,Lovely"
+  tab = open_tab("/")
+  tab.paste("Reviews", sheet)
+  expect warnings(tab) == [no_version_warning]
+  if each(false, true) {
+    tab.type("Reviews", sheet.replace("Game Version", "Version"))
+    expect warnings(tab) == []
+    expect dealt_groups(tab) == ["1★ on 1.0", "5★ on 1.1"]
+  } else {
+    expect dealt_groups(tab) == ["1★ on No version", "5★ on No version"]
+  }
+}
+
+test "the warning is for a sheet with no version heading, and not for a blank version" {
+  tab = open_tab("/")
+  tab.paste("Reviews", "Rating,Review\n5,Lovely")
+  expect warnings(tab) == [no_version_warning]
+  for pasted in ["Rating,Version,Review\n5,,Lovely", "5,,Lovely"] {
+    tab.type("Reviews", pasted)
+    expect warnings(tab) == [] and tab.texts(css(".summary")) == ["1 review in 1 group"]
+  }
+}
