@@ -336,3 +336,42 @@ test "the warning is for a sheet with no version heading, and not for a blank ve
     expect warnings(tab) == [] and tab.texts(css(".summary")) == ["1 review in 1 group"]
   }
 }
+
+table Heading | written: Str {
+  plain       | "Version"
+  shouted     | " APP_VERSION "
+  google_play | "App Version Name"
+  code_only   | "App Version Code"
+  game        | "Game Version"
+  misspelled  | "Verison"
+  blank       | ""
+}
+
+test "however a sheet comes in, the form warns just when its versions would be lost" (
+  heading: Heading,
+  column: u8,
+  has_tabs: Bool,
+  is_file: Bool,
+  is_later: Bool,
+  is_by_stars: Bool,
+) {
+  set_time_limit(120s)
+  tab = open_tab("/")
+  if is_by_stars { tab.type("Group by", "Stars only") }
+  if is_later {
+    tab.paste("Reviews", "5,1.0,Great game")
+    for button in ["Shuffle and deal", "Nothing to mark", "Add reviews"] { tab.click(button) }
+  }
+
+  var headings: List<Text> = ["Rating", "Review"], cells: List<Text> = ["1", "Crashes"]
+  headings.insert(column % 3, heading.written)
+  cells.insert(column % 3, "7.3")
+  gap: Text = if has_tabs { "\t" } else { "," }
+  sheet = "{headings.join(gap)}\n{cells.join(gap)}"
+  if is_file { open_file(tab, sheet) } else { tab.paste("Reviews", sheet) }
+
+  said = warnings(tab)
+  tab.click("Shuffle and deal")
+  expect tab.texts(css(".passage")) == ["Crashes"]
+  expect said == if tab.has_text(css(".current"), "7.3") { [] } else { [no_version_warning] }
+}
