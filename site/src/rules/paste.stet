@@ -12,7 +12,12 @@ pub table Problem | text: Str {
 pub data BadLine { key number: Int, problem: Problem }
 
 // `wordless` counts the ratings that came with no text, which leaves nothing to read.
-pub data Paste { reviews: List<Review> = [], wordless: Int = 0, bad_lines: List<BadLine> = [] }
+pub data Paste {
+  reviews: List<Review> = [],
+  wordless: Int = 0,
+  bad_lines: List<BadLine> = [],
+  has_version_column: Bool = true,
+}
 
 // `line` is the number of the first of its `lines`. A quoted cell may run over several.
 data Row { line: Int, lines: List<Text>, cells: List<Text> }
@@ -44,7 +49,7 @@ pub fn read_paste(given: Str) -> Paste {
   rows = rows_of(pasted, separator)
   columns = named_columns(rows.first()?.cells else []) else usual_columns
 
-  var paste = Paste {}
+  var paste = Paste { has_version_column: columns.version is not none }
   for row in rows[if columns.are_named { 1 } else { 0 }..] {
     paste.add(row, columns, separator)
     paste.bad_lines += swallowed_by(row, columns, separator)

@@ -61,7 +61,8 @@ expect read_paste("text,stars\n3,5,stars").bad_lines
   == [BadLine { number: 2, problem: :extra_cells }]
 
 expect read_paste(" \n") == Paste {}
-expect read_paste("stars,text") == Paste {}
+expect read_paste("stars,text") == Paste { has_version_column: false }
+expect not read_paste(",Rating,Review\n7.3,1,Crashes").has_version_column
 
 fn tidied(cell: Str) -> Text { cell.trim().replace("\r\n", "\n").replace("\r", "\n") }
 

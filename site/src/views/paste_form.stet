@@ -91,6 +91,12 @@ pub view PasteForm(children: view(), on.dealt) {
       </uploads.FileButton>
     </div>
     if not @file_problem.is_empty() { <p class="alert danger" role="alert">{@file_problem}</p> }
+    if not @paste.has_version_column {
+      <p class="alert warning">
+        "No version column was found, so these reviews will have no version. "
+        "To fix that, head the column “Version”."
+      </p>
+    }
     <LeftOut paste={@paste}/>
     if @matches > 0 {
       <WhichKind size={@paste.reviews.size} matches={@matches} kind={edit @kind}/>
