@@ -70,6 +70,10 @@ test "the bars and the tiles are drawn where the figures say" {
   expect (
     tab.bounding_box(css(".tile:nth-child(2) .fill")).height / tab.bounding_box(tile).height
   ).is_near(0.5, 0.02)
+  expect tab.has_text(
+    css(".detail"),
+    "the share of a group's finished cards that have this praise.",
+  )
 }
 
 test "a mark that's removed from a finished card stops counting" {

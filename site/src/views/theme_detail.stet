@@ -28,7 +28,7 @@ pub view ThemeDetail(finding: Finding, on.renamed: Text) {
       <h3>"In each group"</h3>
       <Mosaic tallies={finding.tallies} style.--mosaic-height="10.5rem"/>
       <small class="muted">
-        "Larger groups have larger tiles, and each is filled as far as its sample says this."
+        "Larger groups have larger tiles. The colored part is the share of a group's finished cards that have this {finding.theme.verdict.name}."
       </small>
     </section>
     if @versions.size > 1 {
