@@ -2,17 +2,20 @@
 import ./groups { Group, Grouping, Review, shuffled_groups }
 import ./marks { Mark, Theme, is_same_topic }
 import ./sample { Place, Sample, count_from }
+import ./sides { Side }
 
 // How the reader came to a review: as a card of the sample, or by searching for it.
 pub type Source = dealt(card: Size) | searched(Place)
 
 // `clippings` has the marks that were made after a search. They're kept apart from the sample, even
-// for a review that's in both, and estimates are worked out from the sample alone.
+// for a review that's in both, and estimates are worked out from the sample alone. `sides` has
+// the versions that are being compared, by name.
 pub type Study {
   pub readonly grouping: Grouping,
   pub readonly groups: List<Group> = [],
   pub readonly sample: Sample = Sample(),
   pub readonly clippings: Map<Place, List<Mark>> = Map(),
+  pub readonly sides: Map<Text, Side> = Map(),
 }
   // The sizes that weight the estimates are the groups' true sizes.
   claim @sample.sizes == @groups.map(group => group.deck.size)
@@ -55,6 +58,7 @@ pub fn Study.add_batch(edit self, reviews: [Review], seed: Int) {
   claim @sample.cards == old @sample.cards and @sample.read_count == old @sample.read_count
   claim @sample.sizes.sum() == old @sample.sizes.sum() + reviews.size
   claim @grouping == old @grouping and identical(@clippings, old @clippings)
+  claim identical(@sides, old @sides)
 
   added = shuffled_groups(reviews, @grouping, @batch_count() + 1, seed)
   @sample.add_groups(added.map(group => group.deck.size))
@@ -80,6 +84,17 @@ pub fn Study.deal_from(edit self, group: Size, count: Size) {
   claim every at in before.size..@sample.cards.size { @sample.cards[at].place.group == group }
 
   for _ in 0..count { @sample.deal_from(group) }
+}
+
+// A side of none is neither. Every estimate comes from the sample, which stays just as it was.
+pub fn Study.set_side(edit self, version: Str, side: Side?) {
+  claim identical(self, Study { ..old self, sides: @sides })
+  claim @sides.get(version) == side
+  claim every other: Text {
+    other == version or @sides.get(other) == (old @sides).get(other)
+  }
+
+  if side is some(chosen) { @sides[version] = chosen } else { @sides.swap_remove(version) }
 }
 
 // Only the next card can be finished, and then it alone is counted.
@@ -126,6 +141,7 @@ spec fn differs_only_at(source: Source, before: Study, after: Study) -> Bool {
 spec fn differs_only_in_marks(before: Study, after: Study) -> Bool {
   after.grouping == before.grouping
     and after.groups == before.groups
+    and identical(after.sides, before.sides)
     and after.sample.cards.size == before.sample.cards.size
     and after.sample.read_count == before.sample.read_count
 }
@@ -193,11 +209,13 @@ fn refiled(marks: [Mark], from: Str, to: Str) -> List<Mark> {
 
 // A study is saved in two parts, so that a new mark doesn't rewrite thousands of reviews.
 pub data Decks { grouping: Grouping, groups: List<Group> }
-pub data Work { sample: Sample, clippings: Map<Place, List<Mark>> }
+pub data Work { sample: Sample, clippings: Map<Place, List<Mark>>, sides: Map<Text, Side> = Map() }
 
 pub fn Study.decks(self) -> Decks { Decks { grouping: @grouping, groups: @groups } }
 
-pub fn Study.work(self) -> Work { Work { sample: @sample, clippings: @clippings } }
+pub fn Study.work(self) -> Work {
+  Work { sample: @sample, clippings: @clippings, sides: @sides }
+}
 
 // A tab may save its work just before it hears of another tab's batch. That work is still sound,
 // and the batch's groups join it with nothing dealt.
@@ -206,7 +224,7 @@ pub fn Work.catch_up(edit self, decks: Decks) {
   spec was = old @sample.sizes
   claim @sample.sizes == if was.is_prefix_of(true_sizes) { true_sizes } else { was }
   claim @sample.cards == old @sample.cards and @sample.read_count == old @sample.read_count
-  claim identical(@clippings, old @clippings)
+  claim identical(@clippings, old @clippings) and identical(@sides, old @sides)
 
   sizes = decks.groups.map(group => Size(group.deck.size))
   known = @sample.sizes.size
@@ -232,6 +250,7 @@ pub fn Study.restore(decks: Decks, work: Work) -> Study? {
     groups: decks.groups,
     sample: work.sample,
     clippings: work.clippings,
+    sides: work.sides,
   }
 }
 

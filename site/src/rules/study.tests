@@ -181,6 +181,15 @@ test "the exports agree with a plain model, whatever is done to a study" (
   }
 }
 
+test "the sides are saved, and a study from before there were any opens with none" {
+  var study = study_of(alike(3, 1))
+  read_from(edit study, 0, [mark(crashes)])
+  older = saved_text(study).replace(`,"sides":{}`, "")
+  expect not older.contains("sides") and opened(older) == study
+  study.set_side("1.0", :after)
+  expect opened(saved_text(study))?.sides.get("1.0") == Side.after
+}
+
 test "a saved study that has been tampered with is refused" {
   var study = study_of(alike(3, 1) + alike(5, 2))
   read_from(edit study, 0, [mark(crashes)])
