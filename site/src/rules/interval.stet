@@ -7,6 +7,9 @@ import ./estimate { Tally }
 
 const z = 1.96
 
+// With fewer cards than this, a sample's error comes in steps too coarse to make a bell curve.
+const enough_cards = 10.0
+
 // Returns the lowest and highest plausible share among the groups that have something read.
 pub fn of(tallies: [Tally]) -> (F64, F64) {
   known = tallies.filter(tally => not tally.is_unknown())
@@ -28,6 +31,28 @@ pub fn of(tallies: [Tally]) -> (F64, F64) {
   }
 
   (low, high)
+}
+
+// Returns the margin of a difference, given one margin of each side. Two samples are seldom unlucky
+// together, so it's the root of the sum of their squares, as in Newcombe's method. That assumes bell
+// curves, so it moves toward their plain sum as either side runs short of cards.
+pub fn joint_margin(margins: (Int, Int), before: [Tally], after: [Tally]) -> F64 {
+  (one, other) = (F64(margins.0), F64(margins.1))
+  shortage = max(0.0, 1.0 - min(cards_in_doubt(before), cards_in_doubt(after)) / enough_cards)
+  (one * one + other * other + 2.0 * shortage * one * other).sqrt()
+}
+
+// Returns how many cards a sample's luck rests on. One counts for less if it stands for fewer reviews
+// than the weightiest does, or if its group is nearly finished.
+fn cards_in_doubt(tallies: [Tally]) -> F64 {
+  var total = 0.0, heaviest = 1.0
+  for tally in tallies.filter(it => 0 < it.read < it.size) {
+    weight = F64(tally.size) / F64(tally.read)
+    total += F64(tally.read) * weight * weight * unread_fraction(tally)
+    heaviest = max(heaviest, weight)
+  }
+
+  total / (heaviest * heaviest)
 }
 
 fn size_of(known: [Tally]) -> F64 { F64(known.sum(tally => tally.size)) }
