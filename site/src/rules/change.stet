@@ -14,7 +14,7 @@ pub data Change {
   unknown_before: Int,
   unknown_after: Int,
   is_exact: Bool,
-} where whole > 0
+} where whole > 0 and low <= likely <= high
 
 pub fn Change.has_unknown(self) -> Bool { @unknown_before > 0 or @unknown_after > 0 }
 
@@ -100,4 +100,47 @@ pub spec fn is_honest(it: Change, was: Estimate, now: Estimate) -> Bool {
 // This is the change if so many of each side's reviews really have the theme.
 spec fn true_change(had: Int, was: Estimate, have: Int, now: Estimate) -> Int {
   1000 * (have * was.population - had * now.population)
+}
+
+pub table Outcome | label: Str {
+  more_common     | "More common"
+  less_common     | "Less common"
+  no_change       | "No change"
+  cant_tell       | "Can't tell yet"
+  unknown         | "Unknown"
+}
+
+pub fn outcome_of(change: Change?) -> Outcome {
+  claim match change {
+    none => result == :unknown
+    some(it) if it.is_exact => (result == :more_common) == (it.likely > 0)
+      and (result == :less_common) == (it.likely < 0)
+      and (result == :no_change) == (it.likely == 0)
+    // A range that's written from 0 isn't wholly above it, so it has to clear a whole point.
+    some(it) => (result == :more_common) == (100 * it.low >= it.whole)
+      and (result == :less_common) == (100 * it.high <= -it.whole)
+      and result != :no_change
+      and result != :unknown
+  }
+
+  it = change else return :unknown
+  (low, high) = if it.is_exact { (it.likely, it.likely) } else { it.range_in_points() }
+  if low > 0 { return :more_common }
+  if high < 0 { return :less_common }
+  if it.is_exact { :no_change } else { :cant_tell }
+}
+
+// The team is never told of a rise or a fall that unknown groups could undo, nor that nothing has
+// changed while a review is unread.
+pub proof fn no_result_rests_on_a_guess(before: [Tally], after: [Tally]) {
+  claim if change_between(before, after) returns some(it) and outcome_of(it) returns outcome {
+    match outcome {
+      :more_common => it.likely - it.unknown_before > 0
+      :less_common => it.likely + it.unknown_after < 0
+      :no_change => it.likely == 0
+        and before.sum(tally => tally.read) == before.sum(tally => tally.size)
+        and after.sum(tally => tally.read) == after.sum(tally => tally.size)
+      else => true
+    }
+  }
 }

@@ -169,3 +169,23 @@ test "between any two awkward launches, the range holds the truth in at least 95
 
   expect covered >= 950
 }
+
+fn outcome_for(low: Int, high: Int, is_exact: Bool = false) -> Outcome {
+  outcome_of(Change {
+    whole: 1000,
+    likely: low,
+    low,
+    high,
+    unknown_before: 0,
+    unknown_after: 0,
+    is_exact,
+  })
+}
+
+test "a result goes by the range as it's written, unless the change is exact" {
+  expect outcome_for(10, 50) == :more_common and outcome_for(-50, -10) == :less_common
+  expect outcome_for(9, 50) == :cant_tell and outcome_for(-50, -9) == :cant_tell
+  expect outcome_for(0, 0) == :cant_tell and outcome_of(none) == :unknown
+  expect [-1, 0, 1].map(it => outcome_for(it, it, is_exact: true))
+    == [:less_common, :no_change, :more_common]
+}

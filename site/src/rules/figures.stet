@@ -1,4 +1,5 @@
 // How numbers are written. Rounding never turns "a few" into 0%, or "nearly all" into 100%.
+import ./change { Change }
 import ./estimate { Estimate, Tally, estimate, per_review }
 
 pub fn percent(part: Int, whole: Int) -> Text {
@@ -41,6 +42,47 @@ pub fn range(it: Estimate) -> Text {
   if it.low == it.high { return "exact" }
   (low, high) = range_in_percent(it)
   "{low}–{high}%"
+}
+
+pub fn signed(number: Int) -> Text {
+  if number > 0 { "+{number}" } else if number < 0 { "−{-number}" } else { "0" }
+}
+
+// A change is written to the nearest point, with halves away from zero.
+pub fn points(part: Int, whole: Int) -> Text {
+  require whole > 0
+  claim (result == "0") == (part == 0)
+  claim if 0 < 200 * part.abs() < whole {
+    result == if part > 0 { "+<1" } else { "−<1" }
+  }
+
+  claim if 200 * part.abs() >= whole {
+    any it: Int {
+      (2 * it - 1) * whole <= 200 * part.abs() < (2 * it + 1) * whole
+        and result == if part > 0 { "+{it}" } else { "−{it}" }
+    }
+  }
+
+  if part == 0 { return "0" }
+  nearest = (200 * part.abs() + whole) / (2 * whole)
+  if nearest == 0 {
+    return if part > 0 { "+<1" } else { "−<1" }
+  }
+
+  signed(if part > 0 { nearest } else { -nearest })
+}
+
+// The "?" says that unknown groups could move it.
+pub fn change_in_points(it: Change) -> Text {
+  "{points(it.likely, it.whole)}{if it.has_unknown() { " ?" } else { "" }}"
+}
+
+pub fn change_range(it: Change) -> Text {
+  claim (result == "exact") == it.is_exact
+
+  if it.is_exact { return "exact" }
+  (low, high) = it.range_in_points()
+  "{signed(low)} to {signed(high)}"
 }
 
 // An estimate is given to two figures, since any more would only look precise, unless that would

@@ -58,3 +58,27 @@ test "rounding never gives fewer reviews than were seen, or more than there coul
   expect count_for(110, 109, 104) == 104
   expect count_for(300, 299, 105) == 106
 }
+
+expect [0, 1, 4, 5, 124, 125, 1000].map(part => points(part, 1000))
+  == ["0", "+<1", "+<1", "+1", "+12", "+13", "+100"]
+
+expect [1, 4, 5, 124, 125, 1000].map(part => points(-part, 1000))
+  == ["−<1", "−<1", "−1", "−12", "−13", "−100"]
+
+test "a change's range is rounded outward, and either side's unknown groups give it a ?" {
+  it = Change {
+    whole: 1000,
+    likely: -50,
+    low: -101,
+    high: 21,
+    unknown_before: 0,
+    unknown_after: 0,
+    is_exact: false,
+  }
+
+  expect (change_in_points(it), change_range(it)) == ("−5", "−11 to +3")
+  expect change_range(Change { ..it, high: -9 }) == "−11 to 0"
+  expect change_range(Change { ..it, low: -50, high: -50, is_exact: true }) == "exact"
+  expect change_in_points(Change { ..it, unknown_before: 1 }) == "−5 ?"
+  expect change_in_points(Change { ..it, unknown_after: 1 }) == "−5 ?"
+}

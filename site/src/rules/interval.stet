@@ -34,16 +34,16 @@ pub fn of(tallies: [Tally]) -> (F64, F64) {
 }
 
 // Returns the margin of a difference, given one margin of each side. Two samples are seldom unlucky
-// together, so it's the root of the sum of their squares, as in Newcombe's method. That assumes bell
-// curves, so it moves toward their plain sum as either side runs short of cards.
+// together, so it's the root of the sum of their squares, as in Newcombe's method. That assumes
+// bell curves, so it moves toward their plain sum as either side runs short of cards.
 pub fn joint_margin(margins: (Int, Int), before: [Tally], after: [Tally]) -> F64 {
   (one, other) = (F64(margins.0), F64(margins.1))
   shortage = max(0.0, 1.0 - min(cards_in_doubt(before), cards_in_doubt(after)) / enough_cards)
   (one * one + other * other + 2.0 * shortage * one * other).sqrt()
 }
 
-// Returns how many cards a sample's luck rests on. One counts for less if it stands for fewer reviews
-// than the weightiest does, or if its group is nearly finished.
+// Returns how many cards a sample's luck rests on. One counts for less if it stands for fewer
+// reviews than the weightiest does, or if its group is nearly finished.
 fn cards_in_doubt(tallies: [Tally]) -> F64 {
   var total = 0.0, heaviest = 1.0
   for tally in tallies.filter(it => 0 < it.read < it.size) {
