@@ -1,7 +1,7 @@
 // What the sample says about each theme. Nothing here is given the clippings from searches.
 import ./estimate { Estimate, Tally, estimate }
 import ./marks { Theme, mentions }
-import ./sample { Sample }
+import ./sample { Card, Sample }
 
 // `tallies` has one for each group.
 pub data Finding { theme: Theme, tallies: List<Tally>, overall: Estimate }
@@ -58,7 +58,7 @@ pub fn findings_of(sample: Sample) -> List<Finding> {
 
   claim every at in 1..result.size { result[at - 1].overall.likely >= result[at].overall.likely }
 
-  themes = themes_read(sample)
+  themes = themes_on(sample.read_cards())
   var found = List<Finding>()
   for theme in themes {
     invariant every it in found { themes.has(it.theme) and not _rest.has(it.theme) }
@@ -73,11 +73,15 @@ pub fn findings_of(sample: Sample) -> List<Finding> {
   found
 }
 
-fn themes_read(sample: Sample) -> Set<Theme> {
-  claim every theme: Theme { result.has(theme) == was_read(sample, theme) }
+pub fn themes_on(cards: [Card]) -> Set<Theme> {
+  claim every theme: Theme {
+    result.has(theme) == any card in cards {
+      any mark in card.marks { mark.theme == theme }
+    }
+  }
 
   var themes = Set<Theme>()
-  for card in sample.read_cards() {
+  for card in cards {
     for mark in card.marks { themes.add(mark.theme) }
   }
 
