@@ -5,6 +5,7 @@ import widgets/toasts
 import widgets/tooltips
 import ./screens { Screen }
 import ./store
+import ./views/compare_screen { CompareScreen }
 import ./views/estimates_screen { EstimatesScreen }
 import ./views/groups_screen { GroupsScreen }
 import ./views/read_screen { ReadScreen }
@@ -53,6 +54,7 @@ view CurrentScreen() {
   match screens.current {
     :reading => <ReadScreen/>
     :estimates => <EstimatesScreen/>
+    :compare => <CompareScreen/>
     :groups => <GroupsScreen/>
     :search => <SearchScreen/>
     :report => <ReportScreen/>

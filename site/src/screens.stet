@@ -3,6 +3,7 @@
 pub table Screen | label: Str {
   reading        | "Read"
   estimates      | "Estimates"
+  compare        | "Compare"
   groups         | "Groups"
   search         | "Search"
   report         | "Report"

@@ -8,11 +8,11 @@ pub fn launch() -> Text {
     + "3,1.1,Far too many ads.\n".repeat(10)
 }
 
-// Opens the page, and deals a sample of up to 30.
-pub fn start_with(pasted: Str) -> BrowserTab {
+// Opens the page, and deals a sample of up to `cards`.
+pub fn start_with(pasted: Str, cards: Int = 30) -> BrowserTab {
   tab = open_tab("/")
   tab.paste("Reviews", pasted)
-  tab.type("Sample", "30 reviews")
+  tab.type("Sample", "{cards} reviews")
   tab.click("Shuffle and deal")
   tab
 }
@@ -39,6 +39,38 @@ pub fn read_two(tab: BrowserTab) {
   mark(tab, "crashes", "time", "Complaint")
   mark(tab, "Crashes", "ruin", "Complaint")
   tab.click("Next")
+}
+
+pub fn crashes(count: Size, version: Str) -> Text { "1,{version},The crashes are constant\n".repeat(count) }
+
+pub fn arts(count: Size, version: Str) -> Text { "5,{version},The art is gorgeous\n".repeat(count) }
+
+// Finishes the next cards, and marks those that are from `crashes` or `arts`.
+pub fn read_cards(tab: BrowserTab, count: Int) {
+  tab.click(role(:tab, "Read"))
+  for _ in 0..count {
+    words = tab.texts(css(".word"))
+    if words.has("crashes") { mark(tab, "crashes", "constant", "Complaint") }
+    if words.has("art") { mark(tab, "art", "gorgeous", "Praise") }
+    tab.press("n")
+  }
+}
+
+// Crashes go from 4 in 10 on 1.0 to 1 in 10 on 1.1, and every review is read.
+pub fn read_small() -> BrowserTab {
+  tab = start_with(crashes(4, "1.0") + arts(6, "1.0") + crashes(1, "1.1") + arts(9, "1.1"))
+  read_cards(tab, 20)
+  tab
+}
+
+pub fn add_batch(tab: BrowserTab, pasted: Str) {
+  tab.click("Add reviews")
+  tab.paste("Reviews", pasted)
+  tab.click("Shuffle and deal")
+}
+
+pub fn compare(tab: BrowserTab, after: Str = "1.1") {
+  for target in ["Compare", "1.0 in Before", "{after} in After"] { tab.click(target) }
 }
 
 // Searches for a review, and opens the first one that's found.

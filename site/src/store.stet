@@ -6,6 +6,7 @@ import ./example/launch { example_study }
 import ./rules/findings { findings_of }
 import ./rules/groups { Grouping, Review }
 import ./rules/marks { Mark }
+import ./rules/sides { Side }
 import ./rules/study { Decks, Source, Study, Work }
 import ./rules/topics { Vocabulary }
 
@@ -153,5 +154,12 @@ pub fn rename_topic(from: Str, to: Str) {
   claim after Study.rename_topic returned _ { save_work called }
 
   @study.rename_topic(from, to)
+  save_work()
+}
+
+pub fn set_side(version: Str, side: Side?) {
+  claim after Study.set_side returned _ { save_work called }
+
+  @study.set_side(version, side)
   save_work()
 }

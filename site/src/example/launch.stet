@@ -19,6 +19,8 @@ pub fn example_study() -> Study {
   read_all_dealt(edit study)
   study.add_batch(write_reviews(edit rng, "1.0.2", [35, 25, 45, 70, 125]), 2)
   study.deal(cards_waiting)
+  study.set_side("1.0.0", :before)
+  study.set_side("1.0.1", :after)
   study
 }
 

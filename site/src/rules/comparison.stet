@@ -1,14 +1,18 @@
 // How each theme's share differs between the two sides.
+import fields
 import extra/text_order
 import ./change { Change, Outcome, change_between, outcome_of }
 import ./coverage { Coverage, coverage_of }
 import ./estimate { Estimate, estimate }
+import ./figures
 import ./findings { tally, themes_on }
-import ./marks { Theme }
+import ./marks { Theme, Verdict }
 import ./names { by_version }
 import ./sample { Sample }
 import ./sides { Side, groups_on, side_of }
 import ./study { Study }
+
+pub const caution = "Different players reviewed each version, so a change doesn't prove its cause."
 
 // What's on one side. `groups` has the positions of its groups.
 pub data Lineup {
@@ -21,6 +25,7 @@ pub data Lineup {
 
 // A side's estimate is none if it has nothing read, and then so is the change.
 pub data Row { key theme: Theme, before: Estimate?, after: Estimate?, change: Change? }
+pub Row is fields.Fields
 
 pub data Comparison { before: Lineup, after: Lineup, rows: List<Row> }
 
@@ -105,3 +110,25 @@ pub fn Comparison.lineup(self, side: Side) -> read Lineup {
 }
 
 pub fn Row.outcome(self) -> Outcome { outcome_of(@change) }
+
+pub fn Comparison.rows_of(self, verdict: Verdict) -> List<Row> {
+  @rows.filter(row => row.theme.verdict == verdict)
+}
+
+pub fn Lineup.name(self) -> Text { @versions.join(", ") }
+
+pub fn Lineup.progress(self) -> Text { "{@read.with_commas()} of {figures.reviews(@size)} read." }
+
+pub fn Lineup.unknown_size(self) -> Int { @unknown.sum(group => group.size) }
+
+// Returns none if something has been read in each of the side's groups.
+pub fn Lineup.caveat(self) -> Text? {
+  if @unknown.is_empty() { return none }
+  "Unknown: {figures.reviews(@unknown_size())}, in {@unknown.map(group => group.name).join(", ")}."
+}
+
+// Returns none if no change has a "?".
+pub fn Comparison.caveat(self) -> Text? {
+  if not @rows.any(row => row.change is some(it) and it.has_unknown()) { return none }
+  "A figure with a “?” adds nothing for the unknown groups, and its range allows for anything in them."
+}

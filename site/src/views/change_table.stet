@@ -1,0 +1,53 @@
+// A comparison's rows for one verdict.
+import extra/data_table { column }
+import ../rules/comparison { Row }
+import ../rules/estimate { Estimate }
+import ../rules/figures
+import ../rules/marks { Verdict }
+import ./range_bar { Share }
+
+// The rows come in the comparison's own order, so no column sorts them.
+const columns = [
+  column("topic", "Topic", has_data: false),
+  column("was", "Before", has_data: false),
+  column("now", "After", has_data: false),
+  column("points", "Change", has_data: false),
+  column("range", "95% range", has_data: false),
+  column("outcome", "Result", cell_class: "card-top", has_data: false),
+]
+
+pub view ChangeTable(rows: List<Row>, verdict: Verdict) {
+  live table = data_table.table(rows, row => row.theme.topic, columns, is_paged: false)
+
+  <data_table.Table table={@table} label="{verdict.plural}, before and after" empty="None on either side so far.">
+    view cell(row, field) {
+      match field {
+        "topic" => <b>{row.theme.topic}</b>
+        "was" => <SideShare estimate={row.before}/>
+        "now" => <SideShare estimate={row.after}/>
+        "points" => <b>{row.change.map(it => figures.change_in_points(it)) else ""}</b>
+        "range" => "{row.change.map(it => figures.change_range(it)) else ""}"
+        else => <OutcomeBadge row={row}/>
+      }
+    }
+  </data_table.Table>
+}
+
+view SideShare(estimate: Estimate?) {
+  if estimate is some(known) {
+    <span><Share estimate={known}/> <small class="muted">" {figures.range(known)}"</small></span>
+  } else {
+    <span class="muted">"Unknown"</span>
+  }
+}
+
+// More of a complaint is bad news, and more praise is good.
+view OutcomeBadge(row: Row) {
+  live outcome = row.outcome()
+  live has_moved = @outcome is :more_common | :less_common
+  live is_welcome = (@outcome == :more_common) == (row.theme.verdict == :praise)
+
+  <span class="badge" class.success={@has_moved and @is_welcome} class.danger={@has_moved and not @is_welcome}>
+    {@outcome.label}
+  </span>
+}

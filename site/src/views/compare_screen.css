@@ -1,0 +1,11 @@
+.setup { display: grid; grid-template-columns: 28rem minmax(0, 1fr); gap: 1.25rem; }
+
+.lineups { display: grid; grid-template-columns: repeat(2, minmax(0, 1fr)); gap: 1rem 1.25rem; }
+.lineup { display: grid; align-content: start; gap: 0.35rem; margin: 0; overflow-wrap: anywhere; }
+.lineup h2, .lineup p { margin: 0; }
+
+.caveat { margin: 0; padding-left: 1.75rem; background: var(--stripes) 0 0 / 1rem 100% no-repeat; }
+
+.changes h2 { margin: 0; color: var(--tone); }
+
+@media (width < 60rem) { .setup { grid-template-columns: minmax(0, 1fr); } }

@@ -1,0 +1,78 @@
+// What changed between the versions before a patch and those after it.
+import icons { Icon }
+import ../rules/comparison { Comparison, Lineup, caution, comparison_of }
+import ../rules/marks { Verdict }
+import ../rules/names { by_version }
+import ../rules/sides { Side }
+import ../store
+import ./change_table { ChangeTable }
+import ./side_chooser { SideChooser }
+
+pub view CompareScreen() {
+  live versions = by_version(store.study.groups)
+  live compared = comparison_of(store.study)
+
+  <div class="screen">
+    <hgroup>
+      <h1>"Before and after"</h1>
+      <p>{caution}</p>
+    </hgroup>
+    if store.study.grouping == :stars_only {
+      <Advice title="Comparing needs groups by version">
+        "These reviews are grouped by stars alone. To compare versions, start over and group them by version and stars."
+      </Advice>
+    } else if @versions.size < 2 {
+      <Advice title="There's only one version">
+        "Comparing needs two. Once another version has reviews, put them in with Add reviews."
+      </Advice>
+    } else {
+      <div class="setup">
+        <SideChooser versions={@versions}/>
+        if @compared is some(compared) {
+          <section class="card lineups">
+            for side in Side.all {
+              <LineupSummary side={side} lineup={compared.lineup(side)}/>
+            }
+          </section>
+        } else {
+          <Advice title="Choose the versions to compare">
+            "Put at least one version in Before, and one in After."
+          </Advice>
+        }
+      </div>
+      if @compared is some(compared) { <Changes compared={compared}/> }
+    }
+  </div>
+}
+
+view Advice(title: Str, children: view()) {
+  <div class="card empty">
+    <Icon name={icons.git_compare}/>
+    <h2>{title}</h2>
+    <p>children()</p>
+  </div>
+}
+
+view LineupSummary(side: Side, lineup: Lineup) {
+  <div class="lineup">
+    <h2>"{side.label}: {lineup.name()}"</h2>
+    <p>{lineup.progress()}</p>
+    if lineup.caveat() is some(caveat) { <p class="caveat">{caveat}</p> }
+  </div>
+}
+
+view Changes(compared: Comparison) {
+  if compared.caveat() is some(caveat) { <p class="caveat">{caveat}</p> }
+  if compared.rows.is_empty() {
+    <Advice title="Nothing to compare yet">
+      "A topic is listed once it's marked on a finished card of either side."
+    </Advice>
+  } else {
+    for verdict in Verdict.all {
+      <section class="card changes {verdict.name}">
+        <h2>{verdict.plural}</h2>
+        <ChangeTable rows={compared.rows_of(verdict)} verdict={verdict}/>
+      </section>
+    }
+  }
+}
