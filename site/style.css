@@ -97,6 +97,11 @@ mark {
   .top [role="tablist"] { order: 1; flex-basis: 100%; }
 }
 
+@media (width < 28rem) {
+  .top [role="tablist"] { justify-content: space-between; gap: 0; }
+  .top [role="tab"] { padding-inline: 0; }
+}
+
 @media print {
   html, body { background: none; }
   .top, .example-notice button { display: none; }

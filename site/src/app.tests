@@ -42,6 +42,8 @@ test "every screen fits a phone" {
     wait(1s)
     expect not tab.overflows_horizontally(css("html"))
   }
+
+  expect not tab.overflows_horizontally(css("[role=tablist]"))
 }
 
 test "nothing that's pressed at random breaks the page" {

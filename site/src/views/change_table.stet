@@ -1,23 +1,26 @@
 // A comparison's rows for one verdict.
 import extra/data_table { column }
-import ../rules/comparison { Row }
+import ../rules/comparison { Comparison, Row }
 import ../rules/estimate { Estimate }
 import ../rules/figures
 import ../rules/marks { Verdict }
-import ./range_bar { Share }
+import ./range_bar { ChangeBar, Share, axis_reach }
 
-// The rows come in the comparison's own order, so no column sorts them.
-const columns = [
-  column("topic", "Topic", has_data: false),
-  column("was", "Before", has_data: false),
-  column("now", "After", has_data: false),
-  column("points", "Change", has_data: false),
-  column("range", "95% range", has_data: false),
-  column("outcome", "Result", cell_class: "card-top", has_data: false),
-]
+pub view ChangeTable(compared: Comparison, verdict: Verdict) {
+  live rows = compared.rows_of(verdict)
 
-pub view ChangeTable(rows: List<Row>, verdict: Verdict) {
-  live table = data_table.table(rows, row => row.theme.topic, columns, is_paged: false)
+  // Complaints and praise share one axis. They come in their own order, so no column sorts them.
+  live reach = axis_reach(compared.rows.filter_map(row => row.change))
+  live columns = [
+    column("topic", "Topic", width: 120, has_data: false),
+    column("was", "Before", width: 84, has_data: false),
+    column("now", "After", width: 84, has_data: false),
+    column("points", "Change", width: 72, has_data: false),
+    column("range", "95% range", width: 104, has_data: false),
+    column("chart", "−{@reach} to +{@reach} points", cell_class: "chart", has_data: false),
+    column("outcome", "Result", width: 116, cell_class: "card-top", has_data: false),
+  ]
+  live table = data_table.table(@rows, row => row.theme.topic, @columns, is_paged: false)
 
   <data_table.Table table={@table} label="{verdict.plural}, before and after" empty="None on either side so far.">
     view cell(row, field) {
@@ -27,6 +30,7 @@ pub view ChangeTable(rows: List<Row>, verdict: Verdict) {
         "now" => <SideShare estimate={row.after}/>
         "points" => <b>{row.change.map(it => figures.change_in_points(it)) else ""}</b>
         "range" => "{row.change.map(it => figures.change_range(it)) else ""}"
+        "chart" => if row.change is some(change) { <ChangeBar change={change} reach={@reach}/> }
         else => <OutcomeBadge row={row}/>
       }
     }
@@ -35,7 +39,7 @@ pub view ChangeTable(rows: List<Row>, verdict: Verdict) {
 
 view SideShare(estimate: Estimate?) {
   if estimate is some(known) {
-    <span><Share estimate={known}/> <small class="muted">" {figures.range(known)}"</small></span>
+    <span class="side-share"><Share estimate={known}/> <small class="muted">" {figures.range(known)}"</small></span>
   } else {
     <span class="muted">"Unknown"</span>
   }

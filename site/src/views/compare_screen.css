@@ -1,6 +1,6 @@
 .setup { display: grid; grid-template-columns: 28rem minmax(0, 1fr); gap: 1.25rem; }
 
-.lineups { display: grid; grid-template-columns: repeat(2, minmax(0, 1fr)); gap: 1rem 1.25rem; }
+.lineups { display: grid; grid-template-columns: repeat(auto-fit, minmax(min(15rem, 100%), 1fr)); gap: 1rem 1.25rem; }
 .lineup { display: grid; align-content: start; gap: 0.35rem; margin: 0; overflow-wrap: anywhere; }
 .lineup h2, .lineup p { margin: 0; }
 

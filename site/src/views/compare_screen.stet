@@ -6,6 +6,7 @@ import ../rules/names { by_version }
 import ../rules/sides { Side }
 import ../store
 import ./change_table { ChangeTable }
+import ./range_bar { Legend }
 import ./side_chooser { SideChooser }
 
 pub view CompareScreen() {
@@ -71,8 +72,9 @@ view Changes(compared: Comparison) {
     for verdict in Verdict.all {
       <section class="card changes {verdict.name}">
         <h2>{verdict.plural}</h2>
-        <ChangeTable rows={compared.rows_of(verdict)} verdict={verdict}/>
+        <ChangeTable compared={compared} verdict={verdict}/>
       </section>
     }
+    <Legend has_unknown={compared.caveat() is not none} has_truth={false}/>
   }
 }

@@ -210,3 +210,23 @@ test "the example compares its launch with its first patch" {
   expect tab.texts(css(".lineup h2")) == ["Before: 1.0.0", "After: 1.0.1"]
   expect tab.is_checked("1.0.2 in Neither") and rows(tab).size > 5
 }
+
+test "a change is drawn where its figures say, around a line at zero" {
+  set_time_limit(120s)
+  tab = start_with(crashes(1, "1.0") + arts(4, "1.0") + arts(1, "1.1"))
+  read_cards(tab, 6)
+  add_batch(tab, "3,1.1,Fine")
+  compare(tab)
+  wait(1s)
+  expect rows(tab)[0] == "Crashes 20% exact 0% + ? 0–50% −20 ? −20 to +30 Can't tell yet"
+
+  // Art's range is −30 to +20, so the axis runs from −30 to +30.
+  track = tab.bounding_box(css(".changes.complaint .track"))
+  for (part, along, points) in [
+    (".zero", 0.5, 0.0), (".likely", 0.5, -20.0), (".unknown-part", 0.0, -20.0),
+    (".unknown-part", 1.0, 30.0),
+  ] {
+    box = tab.bounding_box(css(".changes.complaint {part}"))
+    expect (60.0 * (box.x + along * box.width - track.x) / track.width - 30.0).is_near(points, 0.5)
+  }
+}

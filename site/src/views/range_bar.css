@@ -19,6 +19,9 @@
 .likely { width: 0.8rem; height: 0.8rem; border-radius: 50%; background: var(--tone); box-shadow: 0 0 0 2px var(--card); }
 .truth { width: 3px; height: 1.35rem; border-radius: 2px; background: var(--foreground); }
 
+.around-zero { border: 0; background: linear-gradient(var(--border), var(--border)) center / 100% 1px no-repeat; }
+.zero { left: calc(50% - 0.5px); width: 1px; height: 100%; background: var(--foreground); }
+
 .share { font-variant-numeric: tabular-nums; white-space: nowrap; }
 .share small { color: var(--muted-foreground); font-weight: 400; }
 

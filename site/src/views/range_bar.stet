@@ -1,5 +1,6 @@
 // An estimate drawn as a dot on its range. The part of the range that's owed to unknown groups is
 // striped.
+import ../rules/change { Change }
 import ../rules/estimate { Estimate, per_review }
 import ../rules/figures
 
@@ -36,6 +37,37 @@ pub view RangeBar(estimate: Estimate, axis_end: Int, truth: Int? = none) {
     if truth is some(count) {
       <div class="truth" style.left="{F64(count * per_review) * @scale}%"></div>
     }
+  </div>
+}
+
+// Returns how many points an axis has to reach on each side of zero, to fit these ranges.
+pub fn axis_reach(changes: [Change]) -> Int {
+  furthest = changes.map(it => it.range_in_points()).map(((low, high)) => max(-low, high)).max()
+  max(1, (furthest else 0).ceil_div(10)) * 10
+}
+
+// A change is drawn in the same way, around a line at zero.
+pub view ChangeBar(change: Change, reach: Int) {
+  live per_point = 50.0 / F64(reach)
+  live scale = 100.0 * @per_point / F64(change.whole)
+  live start = 50.0 + F64(change.range_in_points().0) * @per_point
+  live end = 50.0 + F64(change.range_in_points().1) * @per_point
+  live known_start = @start + F64(change.unknown_before) * @scale
+  live known_end = @end - F64(change.unknown_after) * @scale
+
+  <div
+    class="track around-zero"
+    role="img"
+    aria-label="Change {figures.change_in_points(change)}, range {figures.change_range(change)}"
+  >
+    if change.has_unknown() {
+      <div class="unknown-part" style.left="{@start}%" style.width="{@end - @start}%"></div>
+    }
+    if not change.is_exact {
+      <div class="range" style.left="{@known_start}%" style.width="{@known_end - @known_start}%"></div>
+    }
+    <div class="zero"></div>
+    <div class="likely" style.left="{50.0 + F64(change.likely) * @scale}%"></div>
   </div>
 }
 
