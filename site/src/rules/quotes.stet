@@ -3,6 +3,7 @@ import ./estimate { likely_part }
 import ./findings { tally }
 import ./groups { Stars }
 import ./marks { Mark, Theme }
+import ./names { positions }
 import ./sample { Place }
 import ./study { Study }
 import ./words { Piece, pieces_of }
@@ -31,12 +32,17 @@ pub fn Quote.text(self) -> Text {
   "{if @has_before { "… " } else { "" }}{@words()}{if @has_after { " …" } else { "" }}"
 }
 
-// Returns up to `count` quotes from the sample, which are shared among the groups as seats are
+pub fn from_sample(study: Study, theme: Theme, count: Size) -> List<Quote> {
+  from_groups(study, positions(study.groups), theme, count)
+}
+
+// Returns up to `count` quotes from the sample, which are shared among these groups as seats are
 // among parties, by how many of the theme's reviews each is estimated to have. Within a group they
 // come in the order they were dealt, so they're typical and not the most striking.
-pub fn from_sample(study: Study, theme: Theme, count: Size) -> List<Quote> {
+pub fn from_groups(study: Study, groups: [Size], theme: Theme, count: Size) -> List<Quote> {
   votes = List.filled_by(study.groups.size, group => likely_part(tally(study.sample, group, theme)))
   var waiting = study.sample.read_cards()
+    .filter(card => groups.has(card.place.group))
     .filter_map(card => quote_of(study, card.place, card.marks, theme, :sample))
   var chosen = List<Quote>()
   while chosen.size < count {

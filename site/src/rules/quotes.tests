@@ -7,6 +7,7 @@ test "quotes are shared out by each group's estimate, and not by how much of it 
   for _ in 0..3 { read_from(edit study, 1, [mark(crashes)]) }
   expect from_sample(study, crashes, 4).map(quote => quote.stars).sorted() == [1, 2, 2, 2]
   expect from_sample(study, crashes, 1).map(quote => quote.place) == [Place { group: 1, depth: 0 }]
+  expect from_groups(study, [0], crashes, 2).map(quote => quote.stars) == [1, 1]
 }
 
 test "a review is quoted once, for its own themes, and only after it has been read" {

@@ -3,10 +3,11 @@ import extra/data_table { column }
 import ../rules/comparison { Comparison, Row }
 import ../rules/estimate { Estimate }
 import ../rules/figures
-import ../rules/marks { Verdict }
+import ../rules/marks { Theme, Verdict }
 import ./range_bar { ChangeBar, Share, axis_reach }
 
-pub view ChangeTable(compared: Comparison, verdict: Verdict) {
+// `topic` draws the first cell of a row.
+pub view ChangeTable(compared: Comparison, verdict: Verdict, topic: view(Theme)) {
   live rows = compared.rows_of(verdict)
 
   // Complaints and praise share one axis. They come in their own order, so no column sorts them.
@@ -25,7 +26,7 @@ pub view ChangeTable(compared: Comparison, verdict: Verdict) {
   <data_table.Table table={@table} label="{verdict.plural}, before and after" empty="None on either side so far.">
     view cell(row, field) {
       match field {
-        "topic" => <b>{row.theme.topic}</b>
+        "topic" => topic(row.theme)
         "was" => <SideShare estimate={row.before}/>
         "now" => <SideShare estimate={row.after}/>
         "points" => <b>{row.change.map(it => figures.change_in_points(it)) else ""}</b>

@@ -6,6 +6,8 @@
 
 .caveat { margin: 0; padding-left: 1.75rem; background: var(--stripes) 0 0 / 1rem 100% no-repeat; }
 
+.changes header { display: flex; align-items: baseline; justify-content: space-between; gap: 1rem; }
 .changes h2 { margin: 0; color: var(--tone); }
+.row-link { font-weight: 600; }
 
 @media (width < 60rem) { .setup { grid-template-columns: minmax(0, 1fr); } }

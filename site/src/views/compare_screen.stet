@@ -1,13 +1,14 @@
 // What changed between the versions before a patch and those after it.
 import icons { Icon }
 import ../rules/comparison { Comparison, Lineup, caution, comparison_of }
-import ../rules/marks { Verdict }
+import ../rules/marks { Theme, Verdict }
 import ../rules/names { by_version }
 import ../rules/sides { Side }
 import ../store
 import ./change_table { ChangeTable }
 import ./range_bar { Legend }
 import ./side_chooser { SideChooser }
+import ./side_quotes { SideQuotes }
 
 pub view CompareScreen() {
   live versions = by_version(store.study.groups)
@@ -63,6 +64,8 @@ view LineupSummary(side: Side, lineup: Lineup) {
 }
 
 view Changes(compared: Comparison) {
+  var quoted: Theme? = none
+
   if compared.caveat() is some(caveat) { <p class="caveat">{caveat}</p> }
   if compared.rows.is_empty() {
     <Advice title="Nothing to compare yet">
@@ -71,10 +74,19 @@ view Changes(compared: Comparison) {
   } else {
     for verdict in Verdict.all {
       <section class="card changes {verdict.name}">
-        <h2>{verdict.plural}</h2>
-        <ChangeTable compared={compared} verdict={verdict}/>
+        <header>
+          <h2>{verdict.plural}</h2><small class="muted">"Choose a row for quotes"</small>
+        </header>
+        <ChangeTable compared={compared} verdict={verdict}>
+          view topic(theme) {
+            <button class="plain row-link" on.click={@quoted = theme}>{theme.topic}</button>
+          }
+        </ChangeTable>
       </section>
     }
     <Legend has_unknown={compared.caveat() is not none} has_truth={false}/>
+  }
+  if @quoted is some(theme) {
+    <SideQuotes compared={compared} theme={theme} on.close={@quoted = none}/>
   }
 }

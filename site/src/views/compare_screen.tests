@@ -1,5 +1,5 @@
 import test_tabs { BrowserTab, css, open_tab, role, wait }
-import ../steps { add_batch, arts, compare, crashes, read_cards, read_small, start_with }
+import ../steps { add_batch, arts, compare, crashes, read_cards, read_small, start_with, word }
 
 with test_tabs
 
@@ -126,7 +126,31 @@ test "a change can be told before the sides' ranges part" {
   expect rows(tab)[0] == expected
 }
 
-test "half a point is rounded away from zero" {
+// Returns the version of each quote that a row shows, for each side.
+fn quoted(tab: BrowserTab, topic: Str) -> List<List<Text>> {
+  tab.click(role(:button, topic))
+  var versions = List<List<Text>>()
+  for side in ["before", "after"] {
+    versions.push(
+      tab.texts(css(".quotes-{side} figcaption")).map(it => "{it.replace("★", "").trim()}")
+    )
+  }
+
+  tab.click("Close")
+  versions
+}
+
+test "a row shows no more than two quotes from each side" {
+  set_time_limit(120s)
+  tab = start_with(
+    List.filled_by(6, n => "1,1.{n % 2},The crashes are constant on level {n}").join("\n")
+  )
+  read_cards(tab, 6)
+  compare(tab)
+  expect quoted(tab, "Crashes") == [["1.0", "1.0"], ["1.1", "1.1"]]
+}
+
+test "half a point is rounded away from zero, and a search changes no row or quote" {
   set_time_limit(240s)
   tab = start_with(crashes(1, "1.0") + arts(7, "1.0") + arts(8, "1.1"))
   read_cards(tab, 16)
@@ -135,6 +159,24 @@ test "half a point is rounded away from zero" {
     "Crashes 13% exact 0% exact −13 exact Less common",
     "Art 88% exact 100% exact +13 exact More common",
   ]
+  expect quoted(tab, "Crashes") == [["1.0"], []]
+
+  shown = tab.texts(css("main"))
+  tab.click("Search")
+  expect tab.has_text(css("tbody tr:last-child"), "1.1")
+  tab.click(css("tbody tr:last-child .result"))
+  for topic in ["Crashes", "Ads"] {
+    for text in ["art", "gorgeous"] { tab.click(word(text)) }
+    tab.type("Topic", topic)
+    tab.press("tab")
+    tab.click("Complaint")
+  }
+
+  tab.click("Done")
+  expect tab.texts(css(".quoted .theme-tag")) == ["Complaint: Crashes", "Complaint: Ads"]
+  tab.click("Compare")
+  expect tab.texts(css("main")) == shown and quoted(tab, "Crashes") == [["1.0"], []]
+  expect quoted(tab, "Art") == [["1.0"], ["1.1"]]
 }
 
 test "equal shares of sides of different sizes are no change" {
