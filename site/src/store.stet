@@ -129,6 +129,13 @@ pub fn deal(count: Size) {
   save_work()
 }
 
+pub fn deal_for_comparison(count: Size) {
+  claim after Study.deal_for_comparison returned _ { save_work called }
+
+  @study.deal_for_comparison(count)
+  save_work()
+}
+
 pub fn finish(card: Size) {
   claim after Study.finish returned _ { save_work called }
 

@@ -19,6 +19,7 @@ pub data Lineup {
   versions: List<Text>,
   groups: List<Size>,
   size: Int,
+  dealt: Int,
   read: Int,
   unknown: List<Coverage>,
 }
@@ -59,6 +60,7 @@ fn lineup_of(study: Study, side: Side) -> Lineup {
     versions: by_version(study.groups).map(it => it.name).filter(it => study.sides.get(it) == side),
     groups,
     size: covered.sum(it => it.size),
+    dealt: covered.sum(it => it.dealt),
     read: covered.sum(it => it.read),
     unknown: covered.filter(it => it.read == 0),
   }
@@ -113,6 +115,10 @@ pub fn Row.outcome(self) -> Outcome { outcome_of(@change) }
 
 pub fn Comparison.rows_of(self, verdict: Verdict) -> List<Row> {
   @rows.filter(row => row.theme.verdict == verdict)
+}
+
+pub fn Comparison.left_to_deal(self) -> Int {
+  @before.size - @before.dealt + @after.size - @after.dealt
 }
 
 pub fn Lineup.name(self) -> Text { @versions.join(", ") }

@@ -56,7 +56,7 @@ test "a third is a third, whatever the sides' sizes" {
   expect listed(study) == ["Crashes 0"] and compared(study).rows[0].outcome() == :cant_tell
 }
 
-test "a search, an unfinished card and a version in neither all change nothing" {
+test "a search, an unfinished card and a version in neither change no figure" {
   var study = three_versions(5)
   read_from(edit study, 0, [mark(crashes)])
   read_from(edit study, 1, [])
@@ -68,7 +68,7 @@ test "a search, an unfinished card and a version in neither all change nothing" 
     study.add_mark(:searched(Place { group: 1, depth: 0 }), mark(theme))
   }
 
-  expect compared(study) == earlier
+  expect compared(study) == Comparison { ..earlier, after: Lineup { ..earlier.after, dealt: 2 } }
   expect [earlier.rows[0].before, earlier.rows[0].after][..]
     == shares_by_version(study, crashes)[..2].map(it => it.estimate)
 }

@@ -1,6 +1,7 @@
 // The sample: which reviews have been dealt, which of those have been read, and their marks.
 import json { Json }
 import ./marks { Mark }
+import ./sides { Side }
 
 // Where a review is: its group's position, and how far down that group's shuffled deck it lies.
 pub data Place { group: Size, depth: Size }
@@ -166,6 +167,78 @@ spec fn leads(chosen: Int, sizes: [Size], dealt: [Size], among: Int) -> Bool {
     rival == chosen
       or dealt[rival] >= sizes[rival]
       or outranks(sizes[chosen], dealt[chosen], sizes[rival], dealt[rival], chosen > rival)
+  }
+}
+
+// Deals `count` more cards for a comparison, or as many as its sides have left. `sides` has the
+// side of each group.
+pub fn Sample.deal_between(edit self, sides: [Side?], count: Size) {
+  require sides.size == @sizes.size
+  claim @has_only_dealt_since(old self)
+  claim @is_shared_by_side_from(old @cards.size, sides, count)
+
+  (before, after) = (sizes_on(:before, sides, @sizes), sizes_on(:after, sides, @sizes))
+  for done in 0..count {
+    invariant @cards.size == old @cards.size + done
+
+    dealt = List.filled_by(@sizes.size, group => count_from(@cards, group))
+    next = if cards_on(:before, sides, @cards) < cards_on(:after, sides, @cards) {
+      neediest(before, dealt) else neediest(after, dealt)
+    } else {
+      neediest(after, dealt) else neediest(before, dealt)
+    }
+
+    @deal_from(next else return)
+  }
+}
+
+// A group that's not on the side is given no reviews, so it's never dealt from.
+fn sizes_on(side: Side, sides: [Side?], sizes: [Size]) -> List<Size> {
+  claim result.size == sizes.size and every group in 0..sizes.size {
+    result[group] == if sides[group] == side { sizes[group] } else { 0 }
+  }
+
+  List.filled_by(sizes.size, group => if sides[group] == side { sizes[group] } else { Size(0) })
+}
+
+fn cards_on(side: Side, sides: [Side?], cards: [Card]) -> Size {
+  cards.count(card => sides[card.place.group] == side)
+}
+
+// There are `count` cards from `start` on, unless both sides ran out, and each went where it was
+// due.
+pub spec fn Sample.is_shared_by_side_from(self, start: Int, sides: [Side?], count: Int) -> Bool {
+  has_run_out = every group in 0..@sizes.size {
+    sides[group] is none or count_from(@cards, group) == @sizes[group]
+  }
+
+  (@cards.size == start + count or (@cards.size < start + count and has_run_out))
+    and every at in start..@cards.size {
+      is_due(@cards[at].place.group, sides, @sizes, @cards[..at])
+    }
+}
+
+// Any other group with reviews left is in neither, or is behind this one on its own side, or is on
+// a side that has had more cards. After wins a tie.
+spec fn is_due(chosen: Int, sides: [Side?], sizes: [Size], cards: [Card]) -> Bool {
+  opaque
+  before = cards.count(card => sides[card.place.group] == Side.before)
+  after = cards.count(card => sides[card.place.group] == Side.after)
+  sides[chosen] is not none and every rival in 0..sizes.size {
+    rival == chosen
+      or sides[rival] is none
+      or count_from(cards, rival) >= sizes[rival]
+      or if sides[rival] == sides[chosen] {
+        outranks(
+          sizes[chosen],
+          count_from(cards, chosen),
+          sizes[rival],
+          count_from(cards, rival),
+          chosen > rival,
+        )
+      } else {
+        (sides[chosen] == Side.after) == (after <= before)
+      }
   }
 }
 

@@ -42,3 +42,16 @@ test "cards are read in order, and finishing one twice doesn't finish the next" 
   for card in [1, 2] { sample.finish(card) }
   expect sample.read_count == 2
 }
+
+test "a comparison's cards go to the side with fewer, to After on a tie, and never to neither" {
+  var sample = sample_of([100, 300, 3, 900])
+  sample.deal_between([Side.before, Side.before, Side.after, none], 9)
+  expect sample.cards.map(card => card.place.group) == [2, 1, 2, 0, 2, 1, 1, 1, 0]
+}
+
+test "a comparison's cards follow those that are waiting, until both sides run out" {
+  var sample = sample_of([2, 4, 9])
+  for _ in 0..3 { sample.deal_from(1) }
+  sample.deal_between([Side.before, Side.after, none], 20)
+  expect sample.cards.map(card => card.place.group) == [1, 1, 1, 0, 0, 1] and sample.read_count == 0
+}

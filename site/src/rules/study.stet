@@ -2,7 +2,7 @@
 import ./groups { Group, Grouping, Review, shuffled_groups }
 import ./marks { Mark, Theme, is_same_topic }
 import ./sample { Place, Sample, count_from }
-import ./sides { Side }
+import ./sides { Side, side_of }
 
 // How the reader came to a review: as a card of the sample, or by searching for it.
 pub type Source = dealt(card: Size) | searched(Place)
@@ -84,6 +84,18 @@ pub fn Study.deal_from(edit self, group: Size, count: Size) {
   claim every at in before.size..@sample.cards.size { @sample.cards[at].place.group == group }
 
   for _ in 0..count { @sample.deal_from(group) }
+}
+
+pub fn Study.deal_for_comparison(edit self, count: Size) {
+  claim identical(self, Study { ..old self, sample: @sample })
+  claim @sample.has_only_dealt_since(old @sample)
+  claim @sample.is_shared_by_side_from(
+    old @sample.cards.size,
+    @groups.map(group => side_of(group, @sides)),
+    count,
+  )
+
+  @sample.deal_between(@groups.map(group => side_of(group, @sides)), count)
 }
 
 // A side of none is neither. Every estimate comes from the sample, which stays just as it was.

@@ -4,11 +4,14 @@ import ../rules/comparison { Comparison, Lineup, caution, comparison_of }
 import ../rules/marks { Theme, Verdict }
 import ../rules/names { by_version }
 import ../rules/sides { Side }
+import ../screens
 import ../store
 import ./change_table { ChangeTable }
 import ./range_bar { Legend }
 import ./side_chooser { SideChooser }
 import ./side_quotes { SideQuotes }
+
+const extra_cards = 20
 
 pub view CompareScreen() {
   live versions = by_version(store.study.groups)
@@ -35,6 +38,7 @@ pub view CompareScreen() {
             for side in Side.all {
               <LineupSummary side={side} lineup={compared.lineup(side)}/>
             }
+            <DealMore left={compared.left_to_deal()}/>
           </section>
         } else {
           <Advice title="Choose the versions to compare">
@@ -61,6 +65,26 @@ view LineupSummary(side: Side, lineup: Lineup) {
     <p>{lineup.progress()}</p>
     if lineup.caveat() is some(caveat) { <p class="caveat">{caveat}</p> }
   </div>
+}
+
+view DealMore(left: Int) {
+  live waiting = store.study.sample.cards.size - store.study.sample.read_count
+
+  <footer>
+    if left > 0 {
+      <button class="primary" on.click={store.deal_for_comparison(extra_cards)}>
+        "Deal {min(extra_cards, left)} more for this comparison"
+      </button>
+    } else {
+      <span class="muted">"Both sides are all dealt."</span>
+    }
+    <span class="muted" role="status">
+      if @waiting > 0 {
+        "{@waiting.with_noun("card is", "cards are")} waiting. "
+        <button class="link" on.click={screens.show(:reading)}>"Keep reading"</button>
+      }
+    </span>
+  </footer>
 }
 
 view Changes(compared: Comparison) {

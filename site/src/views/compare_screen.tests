@@ -272,3 +272,42 @@ test "a change is drawn where its figures say, around a line at zero" {
     expect (60.0 * (box.x + along * box.width - track.x) / track.width - 30.0).is_near(points, 0.5)
   }
 }
+
+// Returns how many cards each group has after a reload, from the oldest version to the newest.
+fn dealt(tab: BrowserTab) -> List<Text> {
+  tab.reload()
+  tab.click("Groups")
+  counts = tab.texts(css("tbody tr > :nth-child(4)"))
+  tab.click("Compare")
+  counts
+}
+
+test "a deal for the comparison goes to the side with fewer cards" {
+  set_time_limit(120s)
+  tab = start_with(crashes(900, "1.0") + crashes(100, "1.1") + crashes(200, "0.9"))
+  expect dealt(tab) == ["5", "22", "3"] and not tab.is_visible("Deal 20 more for this comparison")
+  compare(tab)
+  tab.click("Deal 20 more for this comparison")
+  expect dealt(tab) == ["5", "22", "23"]
+  tab.click("Deal 20 more for this comparison")
+  expect dealt(tab) == ["5", "32", "33"] and tab.has_text(css(".lineups"), "70 cards are waiting.")
+  tab.click("Keep reading")
+  expect tab.is_visible("Review 1 of 70")
+}
+
+test "once one side has run out, a deal goes to the other" {
+  set_time_limit(120s)
+  tab = start_with(crashes(900, "1.0") + crashes(5, "1.1") + crashes(200, "0.9"))
+  expect dealt(tab) == ["6", "23", "1"]
+  compare(tab)
+  tab.click("Deal 20 more for this comparison")
+  expect dealt(tab) == ["6", "39", "5"]
+}
+
+test "a deal offers only what the two sides have left" {
+  set_time_limit(120s)
+  tab = start_with(crashes(14, "1.0") + crashes(14, "1.1") + crashes(14, "0.9"))
+  compare(tab)
+  tab.click("Deal 8 more for this comparison")
+  expect dealt(tab) == ["10", "14", "14"] and tab.is_visible("Both sides are all dealt.")
+}
