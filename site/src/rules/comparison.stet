@@ -13,6 +13,7 @@ import ./sides { Side, groups_on, side_of }
 import ./study { Study }
 
 pub const caution = "Different players reviewed each version, so a change doesn't prove its cause."
+pub const no_rows = "No topic has been marked on a finished card of either side."
 
 // What's on one side. `groups` has the positions of its groups.
 pub data Lineup {
@@ -131,6 +132,13 @@ pub fn Lineup.unknown_size(self) -> Int { @unknown.sum(group => group.size) }
 pub fn Lineup.caveat(self) -> Text? {
   if @unknown.is_empty() { return none }
   "Unknown: {figures.reviews(@unknown_size())}, in {@unknown.map(group => group.name).join(", ")}."
+}
+
+pub fn Comparison.describe(self, side: Side) -> Text {
+  lineup = @lineup(side)
+  known = "{side.label}: {lineup.name()}. {lineup.progress()}"
+  caveat = lineup.caveat() else return known
+  "{known} {caveat}"
 }
 
 // Returns none if no change has a "?".

@@ -1,6 +1,7 @@
 // A report as Markdown, for a message or a document, and as CSV, for a spreadsheet.
 import csv
 import unicode
+import ./comparison_exports { comparison_section }
 import ./figures
 import ./marks { Verdict }
 import ./names { version_name }
@@ -9,8 +10,10 @@ import ./report { Entry, Report }
 pub fn markdown(report: Report) -> Text {
   claim every entry in report.entries { has_figures_under_heading(result, entry) }
   claim if report.caveat() is some(caveat) { result.contains(paragraph(caveat)) }
+  claim if report.comparison is some(it) { result.contains(comparison_section(it)) }
 
-  preamble(report) + section(report, :complaint) + section(report, :praise)
+  compared = report.comparison.map(it => comparison_section(it)) else ""
+  preamble(report) + compared + section(report, :complaint) + section(report, :praise)
 }
 
 fn preamble(report: Report) -> Text {
@@ -21,7 +24,7 @@ fn preamble(report: Report) -> Text {
   opening + paragraph(caveat)
 }
 
-fn paragraph(text: Str) -> Text { "\n{escaped(text)}\n" }
+pub fn paragraph(text: Str) -> Text { "\n{escaped(text)}\n" }
 
 spec fn has_figures_under_heading(text: Str, entry: Entry) -> Bool {
   text.contains("\n### {escaped(entry.theme.topic)}\n\n{entry.summary()}\n")
@@ -51,7 +54,7 @@ fn subsection(entry: Entry) -> Text {
 }
 
 // Strangers write the reviews, so their text mustn't be able to start a heading, a link or a tag.
-fn escaped(text: Str) -> Text {
+pub fn escaped(text: Str) -> Text {
   var line = unicode.words(text).join(" ")
   for special in ["\\", "`", "*", "_", "~", "[", "]", "<", "&", "#"] {
     line = line.replace(special, "\\{special}")
@@ -73,15 +76,18 @@ const headings: List<Text> = [
 ]
 
 // There's a row for each quote, with its theme's figures beside it.
-pub fn spreadsheet(report: Report) -> Text {
-  var sheet = csv.Writer.for_people(',', headings.map(name => if name == "Version" {
+pub fn spreadsheet(report: Report) -> Text { sheet_of(headings, ["Version"], rows_of(report)) }
+
+// `versions` names the columns that have versions, which a spreadsheet mustn't take for numbers.
+pub fn sheet_of(names: [Text], versions: [Str], rows: [List<Text>]) -> Text {
+  var sheet = csv.Writer.for_people(',', names.map(name => if versions.has(name) {
     csv.ColumnFormat.codes
   } else {
     :general
   }))
 
-  sheet.write_row(headings)
-  for row in rows_of(report) { sheet.write_row(row) }
+  sheet.write_row(names)
+  for row in rows { sheet.write_row(row) }
 
   // Excel needs this mark to read the file as UTF-8.
   "\u{feff}{sheet.take_text()}"

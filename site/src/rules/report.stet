@@ -1,4 +1,5 @@
-// What's handed to the team. The preview and both exports are made from one Report.
+// What's handed to the team. The preview and the exports are made from one Report.
+import ./comparison { Comparison, comparison_of }
 import ./coverage { Coverage, describe_unknown, lists_the_unknown, unknown_groups }
 import ./estimate { Estimate }
 import ./figures
@@ -15,6 +16,7 @@ pub data Report {
   read: Int,
   group_count: Int,
   unknown: List<Coverage>,
+  comparison: Comparison?,
   entries: List<Entry>,
 }
 
@@ -22,6 +24,7 @@ pub fn report_of(study: Study, quotes_each: Size, with_searched: Bool) -> Report
   claim result.population == study.groups.sum(group => group.deck.size)
   claim result.read == study.sample.read_count and result.group_count == study.groups.size
   claim lists_the_unknown(result.unknown, study)
+  claim result.comparison == comparison_of(study)
 
   // The sample's findings come first, each with its own estimate. Whatever a search adds after them
   // is another theme, and has no estimate.
@@ -42,6 +45,7 @@ pub fn report_of(study: Study, quotes_each: Size, with_searched: Bool) -> Report
     read: study.sample.read_count,
     group_count: study.groups.size,
     unknown: unknown_groups(study),
+    comparison: comparison_of(study),
     entries,
   }
 }

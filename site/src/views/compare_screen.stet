@@ -1,6 +1,6 @@
 // What changed between the versions before a patch and those after it.
 import icons { Icon }
-import ../rules/comparison { Comparison, Lineup, caution, comparison_of }
+import ../rules/comparison { Comparison, Lineup, caution, comparison_of, no_rows }
 import ../rules/marks { Theme, Verdict }
 import ../rules/names { by_version }
 import ../rules/sides { Side }
@@ -93,7 +93,7 @@ view Changes(compared: Comparison) {
   if compared.caveat() is some(caveat) { <p class="caveat">{caveat}</p> }
   if compared.rows.is_empty() {
     <Advice title="Nothing to compare yet">
-      "A topic is listed once it's marked on a finished card of either side."
+      {no_rows}
     </Advice>
   } else {
     for verdict in Verdict.all {

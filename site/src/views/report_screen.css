@@ -11,6 +11,9 @@ aside > button { width: 100%; }
 
 .caveat { padding-left: 1.75rem; background: var(--stripes) 0 0 / 1rem 100% no-repeat; }
 
+.comparison { display: grid; grid-template-columns: minmax(0, 1fr); gap: 0.6rem; }
+.comparison h3 { margin-top: 0.6rem; color: var(--tone); break-after: avoid; }
+
 .figures { display: grid; gap: 0.35rem; font-size: 0.8125rem; }
 
 .entry {

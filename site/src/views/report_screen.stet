@@ -1,10 +1,14 @@
 // The report as it will be exported.
 import icons { Icon }
 import widgets/toasts
+import ../rules/comparison { Comparison, caution, no_rows }
+import ../rules/comparison_exports { comparison_sheet }
 import ../rules/exports
 import ../rules/marks { Verdict }
 import ../rules/report { Report, report_of }
+import ../rules/sides { Side }
 import ../store
+import ./change_table { ChangeTable }
 import ./quote_list { QuoteList }
 import ./range_bar { RangeBar, axis_end }
 
@@ -52,6 +56,13 @@ pub view ReportScreen() {
       <button on.click={download("review-quotes.csv", "text/csv", exports.spreadsheet(@report))}>
         <Icon name={icons.sheet}/>"Download CSV"
       </button>
+      if @report.comparison is some(compared) {
+        <button
+          on.click={download("review-comparison.csv", "text/csv", comparison_sheet(compared))}
+        >
+          <Icon name={icons.git_compare}/>"Download comparison CSV"
+        </button>
+      }
       <button on.click={Window.print()}><Icon name={icons.printer}/>"Print"</button>
     </aside>
   </div>
@@ -71,6 +82,7 @@ view Paper(report: Report) {
     if report.entries.is_empty() {
       <p class="empty">"Estimates and quotes will appear here once you've marked some reviews."</p>
     }
+    if report.comparison is some(compared) { <BeforeAndAfter compared={compared}/> }
     for verdict in Verdict.all {
       entries = report.entries_of(verdict)
       if not entries.is_empty() { <h2 class={verdict.name}>{verdict.plural}</h2> }
@@ -86,4 +98,23 @@ view Paper(report: Report) {
       }
     }
   </article>
+}
+
+view BeforeAndAfter(compared: Comparison) {
+  <section class="comparison">
+    <h2>"Before and after"</h2>
+    <p class="muted">{caution}</p>
+    for side in Side.all { <p>{compared.describe(side)}</p> }
+    if compared.caveat() is some(caveat) { <p class="caveat">{caveat}</p> }
+    if compared.rows.is_empty() { <p class="muted">{no_rows}</p> }
+    for verdict in Verdict.all {
+      if compared.rows_of(verdict).is_empty() { continue }
+      <div class={verdict.name}>
+        <h3>"Changes in {verdict.plural.lower_ascii()}"</h3>
+        <ChangeTable compared={compared} verdict={verdict}>
+          view topic(theme) { <b>{theme.topic}</b> }
+        </ChangeTable>
+      </div>
+    }
+  </section>
 }

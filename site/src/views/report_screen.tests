@@ -1,5 +1,5 @@
 import test_tabs { BrowserTab, css }
-import ../steps { launch, mark, open_result, read_two, start_with }
+import ../steps { add_batch, compare, launch, mark, open_result, read_small, read_two, start_with }
 
 with test_tabs
 
@@ -66,4 +66,69 @@ test "the preview follows the choice of quotes" {
   tab.type("Quotes from the sample", "Up to 1 for each")
   expect tab.texts(css("blockquote"))
     == ["The art is lovely, but it crashes all the time. …", "Lovely art and great music."]
+}
+
+const small_section = """
+
+  ## Before and after
+
+  Different players reviewed each version, so a change doesn't prove its cause.
+
+  Before: 1.0. 10 of 10 reviews read.
+
+  After: 1.1. 10 of 10 reviews read.
+
+  | Verdict | Topic | Before | After | Change in points | 95% range | Result |
+  | --- | --- | --- | --- | --- | --- | --- |
+  | Complaint | Crashes | 40% (exact) | 10% (exact) | −30 | exact | Less common |
+  | Praise | Art | 60% (exact) | 90% (exact) | +30 | exact | More common |
+
+  """
+
+fn downloaded(tab: BrowserTab, kind: Str) -> Text {
+  for button in ["Report", "Download {kind}"] { tab.click(button) }
+  tab.downloads().last()?.text() else panic("it was downloaded")
+}
+
+test "a comparison adds a section and a CSV, and leaves the rest of the exports as they were" {
+  set_time_limit(240s)
+  tab = read_small()
+  (markdown, quotes) = (downloaded(tab, "Markdown"), downloaded(tab, "CSV"))
+  compare(tab)
+  expect downloaded(tab, "Markdown")
+    == markdown.replace("\n## Complaints", "{small_section}\n## Complaints")
+  expect downloaded(tab, "CSV") == quotes
+  expect downloaded(tab, "comparison CSV").replace("\"", "").lines() == [
+    "Verdict,Topic,Before versions,Before share,Before 95% range,Before reviews in unknown groups,After versions,After share,After 95% range,After reviews in unknown groups,Change in points,Change 95% range,Result",
+    "Complaint,Crashes,'1.0,40%,exact,0,'1.1,10%,exact,0,−30,exact,Less common",
+    "Praise,Art,'1.0,60%,exact,0,'1.1,90%,exact,0,+30,exact,More common",
+  ]
+  expect tab.downloads().last()?.body.starts_with("\u{feff}") == true
+  expect tab.texts(css(".paper h2")) == ["Before and after", "Complaints", "Praise"]
+
+  for target in ["Compare", "1.1 in Neither"] { tab.click(target) }
+  expect downloaded(tab, "Markdown") == markdown and downloaded(tab, "CSV") == quotes
+  expect tab.count(css(".comparison")) == 0 and not tab.is_visible("Download comparison CSV")
+}
+
+test "the printed comparison and its exports give each side's unknown groups" {
+  set_time_limit(240s)
+  tab = read_small()
+  compare(tab)
+  add_batch(tab, "3,1.1,Fine\n".repeat(10))
+  after = "After: 1.1. 10 of 20 reviews read. Unknown: 10 reviews, in 3★ on 1.1 (batch 2)."
+  markdown = downloaded(tab, "Markdown")
+  expect markdown.contains("\n{after}\n")
+  expect markdown.contains(
+    "| Crashes | 40% (exact) | 5% + ? (5–55%) | −35 ? | −35 to +15 | Can't tell yet |"
+  )
+  expect downloaded(tab, "comparison CSV").replace("\"", "").lines()[1]
+    == "Complaint,Crashes,'1.0,40%,exact,0,'1.1,5% + ?,5–55%,10,−35 ?,−35 to +15,Can't tell yet"
+
+  tab.set_printing(true)
+  expect tab.is_visible(after) and tab.is_visible(caution)
+  expect tab.texts(css(".comparison tbody tr")) == [
+    "Crashes 40% exact 5% + ? 5–55% −35 ? −35 to +15 Can't tell yet",
+    "Art 60% exact 45% + ? 45–95% −15 ? −15 to +35 Can't tell yet",
+  ]
 }
