@@ -91,7 +91,7 @@ mark {
 .screen { display: grid; grid-template-columns: minmax(0, 1fr); gap: 1.25rem; }
 .screen hgroup { margin: 0; }
 
-@media (width < 52rem) {
+@media (width < 57rem) {
   .top { column-gap: 0.5rem; }
   .brand { min-height: 3.25rem; }
   .top [role="tablist"] { order: 1; flex-basis: 100%; }

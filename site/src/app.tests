@@ -1,5 +1,5 @@
 import test_tabs { css, open_tab, role, wait }
-import ./steps { launch, mark, read_two, start_with, work_file }
+import ./steps { compare, launch, mark, read_two, start_with, work_file }
 
 with test_tabs
 
@@ -37,6 +37,7 @@ test "every screen fits a phone" {
   tab = start_with(launch() + "2,{"9".repeat(40)},{"a".repeat(200)}")
   tab.resize(360, 740)
   read_two(tab)
+  compare(tab, after: "9".repeat(40))
   for screen in Screen.all {
     tab.click(role(:tab, screen.label))
     wait(1s)

@@ -41,7 +41,9 @@ pub fn read_two(tab: BrowserTab) {
   tab.click("Next")
 }
 
-pub fn crashes(count: Size, version: Str) -> Text { "1,{version},The crashes are constant\n".repeat(count) }
+pub fn crashes(count: Size, version: Str) -> Text {
+  "1,{version},The crashes are constant\n".repeat(count)
+}
 
 pub fn arts(count: Size, version: Str) -> Text { "5,{version},The art is gorgeous\n".repeat(count) }
 

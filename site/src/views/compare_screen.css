@@ -4,7 +4,7 @@
 .lineup { display: grid; align-content: start; gap: 0.35rem; margin: 0; overflow-wrap: anywhere; }
 .lineup h2, .lineup p { margin: 0; }
 
-footer { display: flex; flex-wrap: wrap; grid-column: 1 / -1; align-items: center; align-self: end; gap: 0.5rem 1rem; }
+footer { display: flex; flex-wrap: wrap; grid-column: 1 / -1; align-items: center; align-self: end; justify-content: start; gap: 0.5rem 1rem; margin: 0; }
 
 .caveat { margin: 0; padding-left: 1.75rem; background: var(--stripes) 0 0 / 1rem 100% no-repeat; }
 

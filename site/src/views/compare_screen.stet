@@ -92,9 +92,7 @@ view Changes(compared: Comparison) {
 
   if compared.caveat() is some(caveat) { <p class="caveat">{caveat}</p> }
   if compared.rows.is_empty() {
-    <Advice title="Nothing to compare yet">
-      {no_rows}
-    </Advice>
+    <Advice title="Nothing to compare yet">{no_rows}</Advice>
   } else {
     for verdict in Verdict.all {
       <section class="card changes {verdict.name}">

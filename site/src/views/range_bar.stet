@@ -64,7 +64,11 @@ pub view ChangeBar(change: Change, reach: Int) {
       <div class="unknown-part" style.left="{@start}%" style.width="{@end - @start}%"></div>
     }
     if not change.is_exact {
-      <div class="range" style.left="{@known_start}%" style.width="{@known_end - @known_start}%"></div>
+      <div
+        class="range"
+        style.left="{@known_start}%"
+        style.width="{@known_end - @known_start}%"
+      ></div>
     }
     <div class="zero"></div>
     <div class="likely" style.left="{50.0 + F64(change.likely) * @scale}%"></div>

@@ -31,6 +31,12 @@ aside > button { width: 100%; }
   aside { position: static; order: -1; }
 }
 
+/* A comparison's table needs the whole width sooner. */
+@media screen and (width < 72rem) {
+  .report-screen:has(.comparison) { grid-template-columns: minmax(0, 1fr); }
+  .report-screen:has(.comparison) aside { position: static; order: -1; }
+}
+
 @media print {
   .report-screen { display: block; }
   aside { display: none; }
