@@ -1,6 +1,6 @@
 // How far a theme's share moved from one side to the other, and how sure that is.
-import ./difference { difference, is_difference }
-import ./estimate { Estimate, Tally, estimate, per_review }
+import ./difference { difference, difference_is_possible, is_difference }
+import ./estimate { Estimate, Tally, estimate, is_within_the_facts, per_review }
 import ./interval
 
 // The figures are all out of `whole`, which is 100 points. `likely` makes no guess about unknown
@@ -36,10 +36,10 @@ pub fn change_between(before: [Tally], after: [Tally]) -> Change? {
 
   (was, now) = (try estimate(before), try estimate(after))
   likely = difference(before, after)
+  proof difference_is_possible(likely, before, after)
 
   // This subtracts the ends of the sides' ranges, as if both samples had the worst of luck.
-  var low = min(likely, now.low * was.population - known_high(was) * now.population)
-  var high = max(likely, known_high(now) * was.population - was.low * now.population)
+  var low = min(likely, least_rise(was, now)), high = max(likely, -least_rise(now, was))
 
   // That's too cautious, except where a side's range stops only because the reviews that were read
   // allow no more. The truth often lies right at such an end, as when a lone complaint was dealt.
@@ -71,6 +71,15 @@ pub fn change_between(before: [Tally], after: [Tally]) -> Change? {
   }
 }
 
+fn least_rise(from: Estimate, to: Estimate) -> Int {
+  proved require is_within_the_facts(from), is_within_the_facts(to)
+  proved require from.population >= 0, to.population >= 0
+  spec most = from.population - from.unknown - (from.read - from.hits)
+  claim result >= true_change(most, from, to.hits, to)
+
+  to.low * from.population - known_high(from) * to.population
+}
+
 fn known_high(it: Estimate) -> Int { it.high - it.unknown * per_review }
 
 fn starts_at_the_facts(it: Estimate) -> Bool { it.low == it.hits * per_review }
@@ -79,7 +88,7 @@ fn ends_at_the_facts(it: Estimate) -> Bool {
   it.high == (it.population - it.read + it.hits) * per_review
 }
 
-pub spec fn is_honest(it: Change, was: Estimate, now: Estimate) -> Bool {
+spec fn is_honest(it: Change, was: Estimate, now: Estimate) -> Bool {
   (was_at_most, now_at_most) =
     (was.population - (was.read - was.hits), now.population - (now.read - now.hits))
   it.whole == 1000 * was.population * now.population

@@ -83,6 +83,15 @@ fn rows_of(sample: Sample, before: [Size], after: [Size]) -> List<Row> {
     every earlier in 0..later { result[earlier].theme != result[later].theme }
   }
 
+  claim every at in 1..result.size {
+    (above, below) = (result[at - 1], result[at])
+    if above.theme.verdict == below.theme.verdict {
+      (above.change?.likely else 0).abs() >= (below.change?.likely else 0).abs()
+    } else {
+      above.theme.verdict == :complaint
+    }
+  }
+
   cards = sample.read_cards().filter(it => before.has(it.place.group) or after.has(it.place.group))
   var rows = List<Row>()
   for theme in themes_on(cards) { rows.push(row_of(sample, before, after, theme)) }

@@ -18,6 +18,7 @@ pub fn difference(before: [Tally], after: [Tally]) -> Int {
 }
 
 pub spec fn is_difference(it: Int, before: [Tally], after: [Tally]) -> Bool {
+  opaque
   gained = numerator(after) * denominator(before) * before.sum(tally => tally.size)
   lost = numerator(before) * denominator(after) * after.sum(tally => tally.size)
   is_cut(it, 1000 * (gained - lost), denominator(before) * denominator(after))
@@ -68,4 +69,62 @@ spec fn is_cut(it: Int, top: Int, bottom: Int) -> Bool {
   (it > 0) == (top > 0)
     and (it < 0) == (top < 0)
     and (top == 0 or it.abs() == max(1, top.abs() / bottom))
+}
+
+// A difference lies between the least and the most that the known groups' reviews could make it.
+pub proof fn difference_is_possible(it: Int, before: [Tally], after: [Tally]) {
+  require is_difference(it, before, after)
+
+  spec was = before.sum(tally => tally.size)
+  spec now = after.sum(tally => tally.size)
+  spec least = 1000 * (at_least(after) * was - at_most(before) * now)
+  spec most = 1000 * (at_most(after) * was - at_least(before) * now)
+  claim least <= it <= most
+
+  (was_over, now_over) = (denominator(before), denominator(after))
+  count_is_possible(before)
+  count_is_possible(after)
+  scaled(at_least(before) * was_over, numerator(before), at_most(before) * was_over, now_over * now)
+  scaled(at_least(after) * now_over, numerator(after), at_most(after) * now_over, was_over * was)
+  top = 1000 * (numerator(after) * was_over * was - numerator(before) * now_over * now)
+  cut_stays_between(least, most, it, top, was_over * now_over)
+}
+
+spec fn at_least(tallies: [Tally]) -> Int { tallies.sum(tally => tally.hits) }
+
+spec fn at_most(tallies: [Tally]) -> Int {
+  unknown = tallies.sum(tally => if tally.read == 0 { tally.size } else { 0 })
+  tallies.sum(tally => tally.size) - unknown - tallies.sum(tally => tally.read) + at_least(tallies)
+}
+
+proof fn count_is_possible(tallies: [Tally]) {
+  spec over = denominator(tallies)
+  claim at_least(tallies) * over <= numerator(tallies) <= at_most(tallies) * over
+
+  if tallies.last() is some(last) {
+    rest = tallies[..tallies.size - 1]
+    count_is_possible(rest)
+    scaled(
+      at_least(rest) * denominator(rest),
+      numerator(rest),
+      at_most(rest) * denominator(rest),
+      last.read,
+    )
+    scaled(
+      last.hits * last.read,
+      last.size * last.hits,
+      (last.size - last.read + last.hits) * last.read,
+      denominator(rest),
+    )
+  }
+}
+
+proof fn scaled(low: Int, middle: Int, high: Int, factor: Int) {
+  require low <= middle <= high, factor >= 0
+  claim low * factor <= middle * factor <= high * factor
+}
+
+proof fn cut_stays_between(least: Int, most: Int, it: Int, top: Int, bottom: Int) {
+  require bottom > 0, least * bottom <= top <= most * bottom, is_cut(it, top, bottom)
+  claim least <= it <= most
 }

@@ -44,7 +44,7 @@ pub fn range(it: Estimate) -> Text {
   "{low}–{high}%"
 }
 
-pub fn signed(number: Int) -> Text {
+fn signed(number: Int) -> Text {
   if number > 0 { "+{number}" } else if number < 0 { "−{-number}" } else { "0" }
 }
 
@@ -79,6 +79,8 @@ pub fn change_in_points(it: Change) -> Text {
 
 pub fn change_range(it: Change) -> Text {
   claim (result == "exact") == it.is_exact
+  claim it.is_exact
+    or result == "{signed(it.range_in_points().0)} to {signed(it.range_in_points().1)}"
 
   if it.is_exact { return "exact" }
   (low, high) = it.range_in_points()

@@ -180,6 +180,7 @@ pub fn Sample.deal_between(edit self, sides: [Side?], count: Size) {
   (before, after) = (sizes_on(:before, sides, @sizes), sizes_on(:after, sides, @sizes))
   for done in 0..count {
     invariant @cards.size == old @cards.size + done
+    invariant @is_shared_by_side_from(old @cards.size, sides, done)
 
     dealt = List.filled_by(@sizes.size, group => count_from(@cards, group))
     next = if cards_on(:before, sides, @cards) < cards_on(:after, sides, @cards) {
@@ -188,7 +189,9 @@ pub fn Sample.deal_between(edit self, sides: [Side?], count: Size) {
       neediest(after, dealt) else neediest(before, dealt)
     }
 
-    @deal_from(next else return)
+    chosen = next else return
+    prove is_due(chosen, sides, @sizes, @cards)
+    @deal_from(chosen)
   }
 }
 
