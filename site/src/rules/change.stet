@@ -39,7 +39,7 @@ pub fn change_between(before: [Tally], after: [Tally]) -> Change? {
   proof difference_is_possible(likely, before, after)
 
   // This subtracts the ends of the sides' ranges, as if both samples had the worst of luck.
-  var low = min(likely, least_rise(was, now)), high = max(likely, -least_rise(now, was))
+  var low = min(likely, lowest_change(was, now)), high = max(likely, -lowest_change(now, was))
 
   // That's too cautious, except where a side's range stops only because the reviews that were read
   // allow no more. The truth often lies right at such an end, as when a lone complaint was dealt.
@@ -71,7 +71,8 @@ pub fn change_between(before: [Tally], after: [Tally]) -> Change? {
   }
 }
 
-fn least_rise(from: Estimate, to: Estimate) -> Int {
+// Returns the foot of one range minus the top of the other, leaving out unknown groups.
+fn lowest_change(from: Estimate, to: Estimate) -> Int {
   proved require is_within_the_facts(from), is_within_the_facts(to)
   proved require from.population >= 0, to.population >= 0
   spec most = from.population - from.unknown - (from.read - from.hits)

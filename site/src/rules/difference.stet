@@ -30,6 +30,7 @@ fn weighted_count(tallies: [Tally]) -> (Integer, Integer) {
 
   var count = Integer.from_int(0), over = Integer.from_int(1)
   for at, tally in tallies {
+    // Together, these are the sum for the groups so far.
     invariant count.value() == numerator(tallies[..at])
     invariant over.value() == denominator(tallies[..at])
 
@@ -83,8 +84,10 @@ pub proof fn difference_is_possible(it: Int, before: [Tally], after: [Tally]) {
 
   (was_over, now_over) = (denominator(before), denominator(after))
   count_is_possible(before)
-  count_is_possible(after)
+  count_is_possible(after)  // Each side's count is possible by itself.
   scaled(at_least(before) * was_over, numerator(before), at_most(before) * was_over, now_over * now)
+
+  // Both are now over one denominator, and can be subtracted.
   scaled(at_least(after) * now_over, numerator(after), at_most(after) * now_over, was_over * was)
   top = 1000 * (numerator(after) * was_over * was - numerator(before) * now_over * now)
   cut_stays_between(least, most, it, top, was_over * now_over)
