@@ -64,13 +64,19 @@ const headings: List<Text> = [
 pub fn comparison_sheet(compared: Comparison) -> Text {
   rows = compared.rows.map(row => {
     theme: List<Text> = [row.theme.verdict.label, row.theme.topic]
-    theme
-      + side_cells(compared.before, row.before)
-      + side_cells(compared.after, row.after)
-      + change_cells(row)
+    var change = change_cells(row)
+    change[0] = as_number(change[0])
+    theme + side_cells(compared.before, row.before) + side_cells(compared.after, row.after) + change
   })
 
   sheet_of(headings, ["Before versions", "After versions"], rows)
+}
+
+// A spreadsheet only takes a negative number as one if it has a hyphen. Anything else keeps its
+// minus sign, since there a hyphen would start a formula.
+fn as_number(change: Str) -> Text {
+  digits = change.strip_prefix("−") else return change
+  if digits.parse_digits(10) is none { change } else { "-{digits}" }
 }
 
 fn side_cells(lineup: Lineup, estimate: Estimate?) -> List<Text> {

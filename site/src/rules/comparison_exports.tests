@@ -33,3 +33,21 @@ test "a comparison with no rows says so, and has no table" {
   expect comparison_section(compared_with("1.2", []))
     .ends_with("on 1.2.\n\nNo topic has been marked on a finished card of either side.\n")
 }
+
+test "only a change that's just a negative whole number is given a hyphen" {
+  expect ["−1", "−30", "−100"].map(it => as_number(it)) == ["-1", "-30", "-100"]
+  other = each("−35 ?", "−<1", "−<1 ?", "+30", "+<1", "0", "0 ?", "")
+  expect as_number(other) == other
+}
+
+test "a fall has a hyphen in the CSV, though its range, a topic and the Markdown don't" {
+  var study = study_of(alike(1, 1, version: "1.0") + alike(100, 1, version: "1.1"))
+  study.set_side("1.0", :before)
+  study.set_side("1.1", :after)
+  read_from(edit study, 0, [mark(Theme { ..crashes, topic: "−5" })])
+  for _ in 0..99 { read_from(edit study, 1, []) }
+  compared = comparison_of(study) else panic("both sides have a version")
+  cells = csv.rows(comparison_sheet(compared), ',')[1]
+  expect (cells[1], cells[10], cells[11]) == ("−5", "-100", "−100 to −99")
+  expect comparison_section(compared).ends_with("| −100 | −100 to −99 | Less common |\n")
+}

@@ -100,7 +100,7 @@ test "a comparison adds a section and a CSV, and leaves the rest of the exports 
   expect downloaded(tab, "CSV") == quotes
   expect downloaded(tab, "comparison CSV").replace("\"", "").lines() == [
     "Verdict,Topic,Before versions,Before share,Before 95% range,Before reviews in unknown groups,After versions,After share,After 95% range,After reviews in unknown groups,Change in points,Change 95% range,Result",
-    "Complaint,Crashes,'1.0,40%,exact,0,'1.1,10%,exact,0,−30,exact,Less common",
+    "Complaint,Crashes,'1.0,40%,exact,0,'1.1,10%,exact,0,-30,exact,Less common",
     "Praise,Art,'1.0,60%,exact,0,'1.1,90%,exact,0,+30,exact,More common",
   ]
   expect tab.downloads().last()?.body.starts_with("\u{feff}") == true
