@@ -1,4 +1,4 @@
-import ./fixtures { art, crashes, mark, study_of }
+import ./fixtures { art, crashes, mark }
 import ./groups { Review }
 import ./marks { Span, Theme }
 
@@ -77,4 +77,79 @@ test "a mark that a merge has doubled is the same as one, and is offered once" {
   expect offer_for(study, 2) == []
   study.rename_topic("Freezes", "Crashes")
   expect offer_for(study, 2) == [complaint]
+}
+
+// With so few texts and marks, the steps often meet.
+table Wording | text: Str {
+  capital     | "Ads"
+  small       | "ads"
+}
+
+table Topic | title: Str {
+  ads       | "Ads"
+  pop_ups   | "Pop-ups"
+}
+
+type Step =
+  | read(Topic?)
+  | mark_card(u8, Topic, Bool)
+  | unmark_card(u8)
+  | mark_result(u8, Topic)
+  | rename(Topic, Topic)
+  | press(u8)
+
+fn mark_for(topic: Topic, is_second_word: Bool = false) -> Mark {
+  mark(Theme { topic: topic.title, verdict: :complaint }, at: if is_second_word { 1 } else { 0 })
+}
+
+fn spelled_out(marks: [Mark]) -> List<Text> {
+  marks.map(it => "{it.theme.topic} {it.feature.start}").sorted()
+}
+
+// This is the offer as the ticket words it: each way that the text was marked, if there's just one.
+fn plain_offer(study: Study, wordings: [Wording], card: Size) -> List<Text> {
+  var ways = List<List<Text>>()
+  for other in 0..study.sample.read_count {
+    var way = spelled_out(study.marks_from(:dealt(other)))
+    way.dedup()
+    if wordings[other] == wordings[card] and way.size > 0 { ways.push_unique(way) }
+  }
+
+  if ways.size == 1 and study.marks_from(:dealt(card)).size == 0 { ways[0] } else { [] }
+}
+
+test "offers and presses agree with a plain model, whatever is done to a study" (
+  wordings: [Wording; 5],
+  steps: List<Step>,
+) {
+  var study = study_with(wordings.map(it => (it.text, [])), unread: wordings.size)
+  for step in [Step.read(Topic.ads)] + steps {
+    match step {
+      :read(topic) => {
+        card = min(study.sample.read_count, wordings.size - 1)
+        if topic is some(it) { study.add_mark(:dealt(card), mark_for(it)) }
+        study.finish(card)
+      }
+      :mark_card(n, topic, is_second_word) =>
+        study.add_mark(:dealt(n % wordings.size), mark_for(topic, is_second_word))
+      :unmark_card(n) => {
+        card = n % wordings.size
+        study.remove_mark(:dealt(card), copy (study.marks_from(:dealt(card)).first() else continue))
+      }
+      :mark_result(n, topic) =>
+        study.add_mark(:searched(study.place_of(:dealt(n % wordings.size))), mark_for(topic))
+      :rename(from, to) => study.rename_topic(from.title, to.title)
+      :press(n) => {
+        card = n % wordings.size
+        var by_hand = copy study
+        for it in offer_for(study, card) { by_hand.add_mark(:dealt(card), it) }
+        study.take_offer(card)
+        expect study == by_hand
+      }
+    }
+
+    for card in 0..wordings.size {
+      expect spelled_out(offer_for(study, card)) == plain_offer(study, wordings, card)
+    }
+  }
 }

@@ -1,6 +1,7 @@
 // A study is all that the page knows about one launch.
 import ./groups { Group, Grouping, Review, shuffled_groups }
 import ./marks { Mark, Theme, is_same_topic }
+import ./repeats { offer_for }
 import ./sample { Place, Sample, count_from }
 import ./sides { Side, side_of }
 
@@ -177,6 +178,14 @@ pub fn Study.add_mark(edit self, source: Source, mark: Mark) {
 
   marks = @marks_from(source)
   if not marks.has(mark) { @set_marks(source, marks + [mark]) }
+}
+
+// Gives a card the marks that it's offered, if there are any.
+pub fn Study.take_offer(edit self, card: Size) {
+  require card < @sample.cards.size
+
+  offer = offer_for(self, card)
+  if not offer.is_empty() { @set_marks(:dealt(card), offer) }
 }
 
 pub fn Study.remove_mark(edit self, source: Source, mark: Mark) {
