@@ -2,7 +2,7 @@
 import widgets/shortcuts { Command }
 
 pub type Marking = feature_pen | judgment_pen | praise | complaint | clear
-pub type Action = marking(Marking) | next | back
+pub type Action = marking(Marking) | same_way | next | back
 
 pub const marking: List<Command<Action>> = [
   Command { id: :marking(:feature_pen), label: "Feature pen", keys: "f" },
@@ -12,12 +12,14 @@ pub const marking: List<Command<Action>> = [
   Command { id: :marking(:clear), label: "Clear the highlights", keys: "x" },
 ]
 
-const moving: List<Command<Action>> = [
+// A search result has none of these.
+const on_cards: List<Command<Action>> = [
+  Command { id: :same_way, label: "Mark it the same way", keys: "s" },
   Command { id: :next, label: "Next review", keys: "n" },
   Command { id: :back, label: "Previous review", keys: "b" },
 ]
 
-pub const reading = marking + moving
+pub const reading = marking + on_cards
 
 var listener = shortcuts.Listener()
 

@@ -150,6 +150,13 @@ pub fn add_mark(source: Source, mark: Mark) {
   save_work()
 }
 
+pub fn take_offer(card: Size) {
+  claim after Study.take_offer returned _ { save_work called }
+
+  @study.take_offer(card)
+  save_work()
+}
+
 pub fn remove_mark(source: Source, mark: Mark) {
   claim after Study.remove_mark returned _ { save_work called }
 

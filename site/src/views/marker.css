@@ -1,5 +1,5 @@
 .marker { container-type: inline-size; display: grid; grid-template-columns: minmax(0, 1fr); gap: 1rem; }
-.marker :global(.passage) { min-height: 8.25rem; }
+.reading { display: grid; grid-template-columns: minmax(0, 1fr); align-content: space-between; gap: 0.5rem; min-height: 8.25rem; }
 
 .about { display: flex; align-items: center; gap: 0.75rem; margin: 0; font-size: 1.125rem; }
 

@@ -53,7 +53,8 @@ pub fn next_step(source: Source) -> Text {
   "Finish this mark with Praise or Complaint, or press Clear."
 }
 
-pub view Marker(source: Source) {
+// The children go under the review's text.
+pub view Marker(source: Source, children: view() = view() {}) {
   live review = store.study.review_at(store.study.place_of(source))
   live marks = store.study.marks_from(source)
 
@@ -61,13 +62,16 @@ pub view Marker(source: Source) {
     <p class="about">
       <Rating stars={@review.stars}/> <span class="badge">{version_name(@review.version)}</span>
     </p>
-    <Passage
-      text={@review.text}
-      marks={@marks}
-      draft={drafts.of(source)}
-      on.tap={drafts.change(source, draft => draft.tap(value))}
-      on.sweep={drafts.change(source, draft => draft.sweep(value))}
-    />
+    <div class="reading">
+      <Passage
+        text={@review.text}
+        marks={@marks}
+        draft={drafts.of(source)}
+        on.tap={drafts.change(source, draft => draft.tap(value))}
+        on.sweep={drafts.change(source, draft => draft.sweep(value))}
+      />
+      children()
+    </div>
     <Tools source={source}/>
     <ul class="marks" aria-label="Marks" tabindex="-1">
       for at, mark in @marks key at {

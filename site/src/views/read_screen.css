@@ -7,6 +7,19 @@ progress { flex: 1; min-width: 0; }
 .current { padding: clamp(1rem, 2.5vw, 1.75rem); padding-bottom: 1rem; }
 .current.has-more { box-shadow: var(--deck-shadow); }
 
+.offer {
+  display: flex;
+  flex-wrap: wrap;
+  align-items: center;
+  gap: 0.4rem 0.5rem;
+  padding: 0.5rem 0.75rem;
+  border: 1px dashed var(--border);
+  border-radius: var(--radius);
+  overflow-wrap: anywhere;
+}
+
+.offer button { margin-inline-start: auto; }
+
 footer {
   position: sticky;
   bottom: 0;
@@ -31,6 +44,7 @@ footer .primary { min-width: 10rem; }
 }
 
 @media (width < 34rem) {
+  .offer button { flex-basis: 100%; }
   footer { flex-wrap: wrap; justify-content: space-between; gap: 0.4rem; }
   footer small { order: -1; flex-basis: 100%; }
 }

@@ -6,11 +6,13 @@ import ../drafts
 import ../keys
 import ../rules/coverage { unknown_groups }
 import ../rules/figures
+import ../rules/repeats { offer_for }
 import ../screens
 import ../store
 import ./marker { Marker, next_step, run_shortcut }
 import ./mosaic { Mosaic }
 import ./range_bar { BarList, Bar }
+import ./tags { ThemeTag }
 
 const extra_cards = 20
 const complaints_shown = 5
@@ -24,6 +26,7 @@ live dealt_count = store.study.sample.cards.size
 // This is one past the last card once they've all been read.
 live card = min(@revisited else @read_count, @read_count)
 live is_half_marked = drafts.of(:dealt(@card)).is_begun()
+live offer = if @card < @dealt_count { offer_for(store.study, @card) } else { [] }
 
 task leave_old_study {
   restart on store.edition
@@ -47,10 +50,15 @@ fn go_on() {
   @revisited = none
 }
 
+fn mark_the_same_way() {
+  if not @offer.is_empty() and not @is_half_marked { store.take_offer(@card) }
+}
+
 pub fn press(key: KeyEvent) {
   chosen = keys.action_of(key, keys.reading) else return
   match chosen {
     :marking(marking) => if @card < @dealt_count { run_shortcut(:dealt(@card), marking) }
+    :same_way => mark_the_same_way()
     :next => go_on()
     :back => go_back()
   }
@@ -75,7 +83,9 @@ pub view ReadScreen() {
       </header>
       <section class="card current" class.has-more={@card + 1 < @dealt_count}>
         if @card < @dealt_count {
-          <Marker key={@card} source={:dealt(@card)}/>
+          <Marker key={@card} source={:dealt(@card)}>
+            if not @offer.is_empty() { <Offer/> }
+          </Marker>
         } else {
           <Finished/>
         }
@@ -94,6 +104,24 @@ pub view ReadScreen() {
       </section>
       <TopComplaints/>
     </aside>
+  </div>
+}
+
+view Offer() {
+  <div class="offer">
+    <small class="muted">"You marked this text before:"</small>
+    for at, mark in @offer key at { <ThemeTag theme={mark.theme}/> }
+    // A double click elsewhere may end here, once its first click has changed the card.
+    <button
+      disabled={@is_half_marked}
+      on.click={
+        if event.click_count >= 2 { return }
+        mark_the_same_way()
+        Window.focus("passage")
+      }
+    >
+      <Icon name={icons.copy_check}/>"Mark it the same way"
+    </button>
   </div>
 }
 

@@ -1,5 +1,5 @@
-import test_tabs { css, role }
-import ../steps { launch, mark, start_with, word }
+import test_tabs { BrowserTab, css, role }
+import ../steps { add_batch, launch, mark, start_with, word }
 
 with test_tabs
 
@@ -80,4 +80,123 @@ test "no key finishes a review from another screen, or from inside a menu" {
   tab.press("n")
   tab.click(role(:tab, "Read"))
   expect tab.is_visible("0 of 100 reviews read")
+}
+
+const same_way = "Mark it the same way"
+
+fn ads(count: Size) -> Text { "1,1.0,The ads are endless\n".repeat(count) }
+
+// Marks the first card by hand, and finishes it.
+fn after_one_ad(count: Size) -> BrowserTab {
+  tab = start_with(ads(count))
+  mark(tab, "ads", "endless", "Complaint")
+  tab.click("Next")
+  tab
+}
+
+fn offered(tab: BrowserTab) -> List<Text> {
+  themes = tab.texts(css(".offer .theme-tag"))
+  expect tab.is_visible(same_way) == not themes.is_empty()
+  themes
+}
+
+fn marked(tab: BrowserTab) -> List<Text> { tab.texts(css(".marks .theme-tag")) }
+
+// Returns the rows of Estimates, and goes back to the card.
+fn estimates(tab: BrowserTab) -> List<Text> {
+  tab.click(role(:tab, "Estimates"))
+  rows = tab.texts(css("tbody tr"))
+  tab.click(role(:tab, "Read"))
+  rows
+}
+
+test "one press marks a repeated review, and doesn't finish it" {
+  set_time_limit(120s)
+  tab = start_with(ads(4))
+  expect offered(tab) == []
+  mark(tab, "ads", "endless", "Complaint")
+  tab.click("Next")
+  expect offered(tab) == ["Complaint: Ads"] and marked(tab) == []
+
+  tab.click(same_way)
+  expect tab.is_focused(css(".passage"))
+  for _ in 0..2 {
+    expect marked(tab) == ["Complaint: Ads"] and offered(tab) == []
+    expect tab.texts(css(".word.ink-feature")) == ["ads"]
+    expect tab.texts(css(".word.ink-complaint")) == ["endless"]
+    expect tab.is_visible("Review 2 of 4") and tab.is_visible("1 of 4 reviews read")
+    tab.reload()
+  }
+
+  for key in ["n", "s", "n", "s", "n", "s"] { tab.press(key) }
+  expect estimates(tab) == ["Ads 100% exact 4 of 4"]
+}
+
+test "a card that was left blank stops no offer, and can take one later" {
+  set_time_limit(120s)
+  tab = after_one_ad(4)
+  tab.click("Nothing to mark")
+  for _ in 0..2 {
+    expect offered(tab) == ["Complaint: Ads"]
+    for button in [same_way, "Next"] { tab.click(button) }
+  }
+
+  expect estimates(tab) == ["Ads 75% exact 3 of 4"]
+  for button in ["Back", "Back", "Back", same_way] { tab.click(button) }
+  expect tab.is_visible("Review 2 of 4") and estimates(tab) == ["Ads 100% exact 4 of 4"]
+}
+
+test "copied marks are the card's own" {
+  set_time_limit(120s)
+  tab = start_with("3,1.0,The art is gorgeous but the ads are endless\n".repeat(2))
+  mark(tab, "art", "gorgeous", "Praise")
+  mark(tab, "ads", "endless", "Complaint")
+  tab.click("Next")
+  expect offered(tab) == ["Praise: Art", "Complaint: Ads"]
+  tab.click(same_way)
+  expect marked(tab) == ["Praise: Art", "Complaint: Ads"]
+  for button in ["Remove Art: gorgeous", "Next"] { tab.click(button) }
+  expect estimates(tab) == ["Ads 100% exact 2 of 2", "Art 50% exact 1 of 2"]
+  for _ in 0..2 { tab.click("Back") }
+  expect marked(tab) == ["Praise: Art", "Complaint: Ads"]
+}
+
+test "the stars, version and batch needn't match, but capitals and punctuation must" {
+  set_time_limit(120s)
+  text = each("The ads are endless", "The ads are endless!", "the ads are endless")
+  expected: List<Text> = if text == "The ads are endless" { ["Complaint: Ads"] } else { [] }
+  tab = after_one_ad(1)
+  add_batch(tab, "2,1.1,{text}")
+  expect tab.texts(css(".passage")) == [text] and offered(tab) == expected
+  tab.press("s")
+  expect marked(tab) == expected
+}
+
+test "a text that was filed in two ways has no offer, until the topics are merged" {
+  set_time_limit(120s)
+  tab = after_one_ad(3)
+  for text in ["ads", "endless"] { tab.click(word(text)) }
+  tab.type("Topic", "Pop-ups")
+  for button in ["Complaint", "Next"] { tab.click(button) }
+  tab.press("s")
+  expect offered(tab) == [] and marked(tab) == []
+
+  for button in ["Estimates", role(:button, "Pop-ups"), "Rename or merge"] { tab.click(button) }
+  tab.type("New name", "Ads")
+  tab.press("enter")
+  tab.click(role(:tab, "Read"))
+  expect offered(tab) == ["Complaint: Ads"]
+}
+
+test "a half-made mark holds the offer back, and a mark that was removed isn't offered" {
+  set_time_limit(120s)
+  tab = after_one_ad(2)
+  tab.click(word("ads"))
+  tab.press("s")
+  expect marked(tab) == [] and tab.is_disabled(same_way)
+  expect tab.texts(css(".word.ink-draft_feature")) == ["ads"]
+  tab.click("Clear")
+  expect tab.is_enabled(same_way)
+  for button in ["Back", "Remove Ads: endless", "Return to my place"] { tab.click(button) }
+  expect tab.is_visible("Review 2 of 2") and offered(tab) == []
 }
