@@ -44,7 +44,7 @@ footer .primary { min-width: 10rem; }
 }
 
 @media (width < 34rem) {
-  .offer button { flex-basis: 100%; }
+  .offer small, .offer button { flex-basis: 100%; }
   footer { flex-wrap: wrap; justify-content: space-between; gap: 0.4rem; }
   footer small { order: -1; flex-basis: 100%; }
 }

@@ -1,5 +1,5 @@
-import test_tabs { BrowserTab, css, role }
-import ../steps { add_batch, launch, mark, start_with, word }
+import test_tabs { BrowserTab, css, open_tab, role, wait }
+import ../steps { add_batch, launch, mark, open_result, start_with, word }
 
 with test_tabs
 
@@ -199,4 +199,69 @@ test "a half-made mark holds the offer back, and a mark that was removed isn't o
   expect tab.is_enabled(same_way)
   for button in ["Back", "Remove Ads: endless", "Return to my place"] { tab.click(button) }
   expect tab.is_visible("Review 2 of 2") and offered(tab) == []
+}
+
+test "S is listed under Keys, and does nothing in a field or on another screen" {
+  set_time_limit(120s)
+  tab = after_one_ad(2)
+  tab.click("Keys")
+  row = tab.texts(css("dt")).find(same_way) else panic("it's listed")
+  expect tab.texts(css("dd"))[row] == "S"
+  tab.press("escape")
+  tab.press_in("Topic", "s")
+  tab.click(role(:tab, "Estimates"))
+  tab.press("s")
+  tab.click(role(:tab, "Read"))
+  expect marked(tab) == [] and offered(tab) == ["Complaint: Ads"]
+}
+
+test "a search result is offered nothing, and its marks aren't offered to a card" {
+  set_time_limit(120s)
+  tab = after_one_ad(2)
+  open_result(tab, "ads")
+  tab.press("s")
+  expect offered(tab) == [] and marked(tab) == []
+  mark(tab, "The", "are", "Praise")
+  for button in ["Done", role(:tab, "Read")] { tab.click(button) }
+  expect marked(tab) == [] and offered(tab) == ["Complaint: Ads"]
+}
+
+test "an offer follows what another tab does, and two tabs that take it add one mark" {
+  set_time_limit(120s)
+  (tab, other) = (after_one_ad(2), open_tab("/"))
+  for it in [tab, other] { it.press("s") }
+  wait(1s)
+  expect marked(tab) == ["Complaint: Ads"] and marked(other) == ["Complaint: Ads"]
+  other.click("Remove Ads: endless")
+  wait(1s)
+  expect offered(tab) == ["Complaint: Ads"]
+  for button in ["Back", "Remove Ads: endless"] { other.click(button) }
+  wait(1s)
+  tab.press("s")
+  expect offered(tab) == [] and marked(tab) == []
+}
+
+// An earlier build wrote this, once the first of two ads had been marked and finished.
+const older_backup = `{"decks":{"grouping":"version_and_stars","groups":[{"label":{"batch":1,"version":"1.0","stars":1},"deck":[{"stars":1,"version":"1.0","text":"The ads are endless"},{"stars":1,"version":"1.0","text":"The ads are endless"}]}]},"work":{"sample":{"sizes":[2],"cards":[{"place":{"group":0,"depth":0},"marks":[{"theme":{"topic":"Ads","verdict":"complaint"},"feature":{"start":4,"end":7},"judgment":{"start":12,"end":19}}]},{"place":{"group":0,"depth":1},"marks":[]}],"read_count":1},"clippings":[],"sides":{}}}`
+
+test "marks that were saved before there were offers are offered" {
+  tab = open_tab("/")
+  tab.add_file("backup.json", "application/json", older_backup.bytes)
+  tab.type(css("input[accept='.json']"), "backup.json")
+  tab.reload()
+  expect tab.is_visible("Review 2 of 2") and offered(tab) == ["Complaint: Ads"]
+}
+
+test "an offer fits a phone, even with a long topic" {
+  set_time_limit(120s)
+  tab = start_with(ads(2))
+  tab.resize(360, 740)
+  for text in ["ads", "endless"] { tab.click(word(text)) }
+  tab.type("Topic", "W".repeat(60))
+  for button in ["Complaint", "Next"] { tab.click(button) }
+  expect offered(tab) == ["Complaint: {"W".repeat(60)}"]
+  expect not tab.overflows_horizontally(css("html"))
+    and not tab.overflows_horizontally(css(".offer"))
+  tab.tap(same_way)
+  expect marked(tab).size == 1
 }

@@ -1,5 +1,8 @@
+import csv
 import test_tabs { BrowserTab, css }
-import ../steps { add_batch, compare, launch, mark, open_result, read_small, read_two, start_with }
+import ../steps {
+  add_batch, arts, compare, crashes, launch, mark, open_result, read_small, read_two, start_with,
+}
 
 with test_tabs
 
@@ -109,6 +112,33 @@ test "a comparison adds a section and a CSV, and leaves the rest of the exports 
   for target in ["Compare", "1.1 in Neither"] { tab.click(target) }
   expect downloaded(tab, "Markdown") == markdown and downloaded(tab, "CSV") == quotes
   expect tab.count(css(".comparison")) == 0 and not tab.is_visible("Download comparison CSV")
+}
+
+test "cards that were marked with one press are compared like any others" {
+  set_time_limit(240s)
+  tab = start_with(crashes(4, "1.0") + arts(6, "1.0") + crashes(1, "1.1") + arts(9, "1.1"))
+  var presses = 0
+  for _ in 0..20 {
+    if tab.is_visible("Mark it the same way") {
+      tab.click("Mark it the same way")
+      presses += 1
+    } else if tab.texts(css(".word")).has("crashes") {
+      mark(tab, "crashes", "constant", "Complaint")
+    } else {
+      mark(tab, "art", "gorgeous", "Praise")
+    }
+
+    tab.click("Next")
+  }
+
+  expect presses == 18
+  compare(tab)
+  expect tab.texts(css("tbody tr")) == [
+    "Crashes 40% exact 10% exact −30 exact Less common",
+    "Art 60% exact 90% exact +30 exact More common",
+  ]
+  expect downloaded(tab, "Markdown").contains(small_section)
+  expect csv.rows(downloaded(tab, "comparison CSV"), ',')[1..].map(row => row[10]) == ["-30", "+30"]
 }
 
 test "the printed comparison and its exports give each side's unknown groups" {
