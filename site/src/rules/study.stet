@@ -183,6 +183,19 @@ pub fn Study.add_mark(edit self, source: Source, mark: Mark) {
 // Gives a card the marks that it's offered, if there are any.
 pub fn Study.take_offer(edit self, card: Size) {
   require card < @sample.cards.size
+  spec before = old self
+  spec was = before.sample.cards[card]
+  claim differs_only_at(:dealt(card), before, self)
+  claim @sample.cards[card].marks
+    == if was.marks.is_empty() { offer_for(before, card) } else { was.marks }
+
+  // A press never counts a review under anything that the reader didn't find in those very words.
+  claim every mark in @sample.cards[card].marks {
+    was.marks.has(mark) or any other in before.sample.read_cards() {
+      other.marks.has(mark)
+        and before.review_at(other.place).text == before.review_at(was.place).text
+    }
+  }
 
   offer = offer_for(self, card)
   if not offer.is_empty() { @set_marks(:dealt(card), offer) }
