@@ -375,3 +375,65 @@ test "however a sheet comes in, the form warns just when its versions would be l
   expect tab.texts(css(".passage")) == ["Crashes"]
   expect said == if tab.has_text(css(".current"), "7.3") { [] } else { [no_version_warning] }
 }
+
+const asks_for_headings = "These columns can't be told apart, so nothing can be dealt. "
+  + "Make the first row their headings, with “Stars”, “Version” and “Review” over those three."
+
+fn is_refused(tab: BrowserTab) -> Bool {
+  tab.texts(css("form .alert")) == [asks_for_headings]
+    and tab.texts(css(".summary")) == ["No reviews to deal"]
+    and tab.is_disabled("Shuffle and deal")
+}
+
+test "a sheet's rows aren't dealt until their headings are put on top" {
+  headings = "Stars\tVersion\tReview\tDate\n"
+  rows = "1\t1.0\tIt crashes badly\t2027-01-05\n5\t1.0\tLovely art\t2027-01-05\n".repeat(2)
+  later = rows + "5\t1.0\t\t2027-01-06\n".repeat(2)
+  tab = start_with(headings + rows)
+  tab.click("Add reviews")
+  tab.paste("Reviews", later)
+  expect is_refused(tab) and question(tab) == []
+
+  // This goes around the disabled button.
+  tab.fire_event(css("form"), "submit")
+  expect tab.texts(css("aside h2"))[0] == "0 of 4 reviews read"
+
+  tab.type("Reviews", headings + later)
+  expect tab.texts(css(".left-out li")) == ["2 ratings with no text"]
+  expect question(tab) == asks(4, 0, 4) and not tab.is_visible(asks_for_headings)
+}
+
+test "a wide sheet whose heading for the text isn't known is refused, pasted or as a file" {
+  sheet = "Rating,Version,Title,Review Body\n1,1.0,Bad,It crashes"
+  tab = open_tab("/")
+  if each(false, true) { open_file(tab, sheet) } else { tab.paste("Reviews", sheet) }
+  expect is_refused(tab)
+  tab.type("Reviews", sheet.replace("Review Body", "Review"))
+  expect warnings(tab) == [] and tab.texts(css(".summary")) == ["1 review in 1 group"]
+}
+
+test "one wide row of tabs needs headings, even beside a sound row" {
+  (wide, sound) = ("1\t1.0\tBad\tIt crashes\n", "5\t1.0\tLovely art\n")
+  tab = open_tab("/")
+  for pasted in [wide, "{wide}{sound}", "{sound}{wide}"] {
+    tab.type("Reviews", pasted)
+    expect is_refused(tab)
+  }
+
+  tab.type("Reviews", "Stars\tVersion\tTitle\tReview\n{wide}")
+  expect warnings(tab) == [] and tab.texts(css(".summary")) == ["1 review in 1 group"]
+}
+
+test "a review's commas and an empty last cell need no headings, and empty cells aren't text" {
+  tab = open_tab("/")
+  for pasted in ["5, 1.0, Gorgeous art, and the music is lovely", "1\t1.0\tIt crashes\t"] {
+    tab.type("Reviews", pasted)
+    expect warnings(tab) == [] and tab.texts(css(".summary")) == ["1 review in 1 group"]
+  }
+
+  for pasted in ["2,1.0,,,", "Stars,Version,Review\n2,1.0,,,"] {
+    tab.type("Reviews", pasted)
+    expect tab.texts(css(".left-out li")) == ["1 rating with no text"]
+    expect tab.texts(css(".summary")) == ["No reviews to deal"]
+  }
+}
