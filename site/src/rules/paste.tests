@@ -135,3 +135,56 @@ test "each review is read as it was meant whatever is around it, or else a line 
 
   expect paste.reviews.size + paste.bad_lines.size == cells.size
 }
+
+type Column = review | title | date | author
+type Headings = known | unknown | missing
+
+// `padding` is the empty cells that a spreadsheet may add after a rating with no text.
+type Padding = Size where it <= 3
+data SheetRow { stars: Stars, has_text: Bool, padding: Padding }
+
+fn cell_of(row: SheetRow, column: Column) -> Text {
+  match column {
+    :review => if row.has_text { "Slow" } else { "" }
+    :title => if row.has_text { "Bad" } else { "" }
+    :date => "2027-01-05"
+    :author => "Ann"
+  }
+}
+
+test "a sheet's reviews are read just as they're written, or else none of them is" (
+  drawn: List<Column>,
+  more_rows: List<SheetRow>,
+) {
+  (gap, headings) = (each("\t", ",", ";", "|"), each(Headings.all))
+  var columns = List<Column>()
+  for column in drawn + [Column.review] {
+    if not columns.has(column) { columns.push(column) }
+  }
+
+  // Without tabs or headings, a further column can't be told from the rest of a typed sentence.
+  if gap != "\t" and headings == :missing { columns = [:review] }
+
+  rows = [SheetRow { stars: 1, has_text: true, padding: 0 }] + more_rows
+  top = "Rating{gap}Version{gap}{columns.map(it => it.name).join(gap)}\n"
+  lines = rows.map(row => {
+    padding = if row.has_text or columns.last() != :review { 0 } else { row.padding }
+    cells = columns.map(it => cell_of(row, it))
+    "{row.stars}{gap}1.0{gap}{cells.join(gap)}{gap.repeat(padding)}\n"
+  })
+
+  first_line: Text = match headings {
+    :known => top
+    :unknown => top.replace("review", "remarks")
+    :missing => ""
+  }
+
+  paste = read_paste(first_line + lines.join(""))
+  if headings != :known and columns.size > 1 and paste.reviews.is_empty() { return }
+
+  text: Text = if columns.has(:title) { "Bad\nSlow" } else { "Slow" }
+  expect paste.reviews == rows
+    .filter(row => row.has_text)
+    .map(row => Review { stars: row.stars, version: "1.0", text })
+  expect paste.wordless == rows.count(row => not row.has_text)
+}
