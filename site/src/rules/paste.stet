@@ -17,6 +17,7 @@ pub data Paste {
   wordless: Int = 0,
   bad_lines: List<BadLine> = [],
   has_version_column: Bool = true,
+  needs_headings: Bool = false,
 }
 
 // `line` is the number of the first of its `lines`. A quoted cell may run over several.
@@ -44,10 +45,16 @@ const title_names = ["title", "review title"]
 const text_names = ["review text", "text", "review", "body", "content", "comment"]
 
 pub fn read_paste(given: Str) -> Paste {
+  // A paste that's refused has nothing to deal.
+  claim if result.needs_headings { result.reviews.is_empty() }
+
   pasted = with_plain_breaks(given)
   separator = separator_of(pasted)
   rows = rows_of(pasted, separator)
   columns = named_columns(rows.first()?.cells else []) else usual_columns
+  if not columns.are_named and has_more_columns(rows, separator) {
+    return Paste { needs_headings: true }
+  }
 
   var paste = Paste { has_version_column: columns.version is not none }
   for row in rows[if columns.are_named { 1 } else { 0 }..] {
@@ -56,6 +63,20 @@ pub fn read_paste(given: Str) -> Paste {
   }
 
   paste
+}
+
+// Whether the rows are a sheet's, with more than the usual columns. A player types commas but not
+// tabs, so with any other separator only a row of headings can show that.
+fn has_more_columns(rows: [Row], separator: csv.Separator) -> Bool {
+  usual = usual_columns.count
+  if separator == '\t' and rows.any(row => has_text_from(row.cells, usual)) { return true }
+
+  first = rows.first() else return false
+  first.cells.size > usual and column_named(stars_names, as_headings(first.cells)) is not none
+}
+
+fn has_text_from(cells: [Text], column: Size) -> Bool {
+  column < cells.size and cells[column..].any(cell => not cell.is_blank())
 }
 
 fn Paste.add(edit self, row: Row, columns: Columns, separator: csv.Separator) {
@@ -147,8 +168,12 @@ fn unquoted_cells(line: Str, separator: csv.Separator) -> List<Text> {
   line.split(separator).list().map(cell => "{cell}")
 }
 
+fn as_headings(cells: [Text]) -> List<Text> {
+  cells.map(cell => cell.trim().lower_ascii().replace("_", " "))
+}
+
 fn named_columns(cells: [Text]) -> Columns? {
-  headings = cells.map(cell => cell.trim().lower_ascii().replace("_", " "))
+  headings = as_headings(cells)
   Columns {
     count: cells.size,
     stars: try column_named(stars_names, headings),
@@ -174,13 +199,15 @@ fn review_in(cells: [Text], columns: Columns, separator: csv.Separator) -> Revie
     fail Problem.bad_version
   }
 
-  // A review in the last column may have separators of its own.
+  // A review in the last column may have separators of its own, but they alone don't make one.
   body: Text = if cells.size <= columns.count {
     cell_at(cells, columns.text)
-  } else if columns.text == columns.count - 1 {
+  } else if columns.text != columns.count - 1 {
+    fail Problem.extra_cells
+  } else if has_text_from(cells, columns.text) {
     cells[columns.text..].join("{Char(separator)}").trim()
   } else {
-    fail Problem.extra_cells
+    ""
   }
 
   parts: List<Text> = [cell_at(cells, columns.title), body]

@@ -60,6 +60,14 @@ test "a line that can't be read is reported by its number, and the rest are kept
 expect read_paste("text,stars\n3,5,stars").bad_lines
   == [BadLine { number: 2, problem: :extra_cells }]
 
+// Only a row that has no text loses its last commas.
+expect reviews_in("2,1.0,Meh,,\n2,1.0,,2027-01-06\n2,1.0,\",,\"")
+  == ["2|1.0|Meh,,", "2|1.0|,2027-01-06", "2|1.0|,,"]
+
+expect reviews_in("stars,version,title,text\n2,1.0,Meh, , ,") == ["2|1.0|Meh"]
+expect reviews_in("stars\tversion\ttext\n2\t1.0\tMeh\treally") == ["2|1.0|Meh\treally"]
+expect reviews_in("2\t1.0\t\"Meh\treally\"\t \t") == ["2|1.0|Meh\treally"]
+expect read_paste("\nDate; STAR_RATING ;Version;Remarks") == Paste { needs_headings: true }
 expect read_paste(" \n") == Paste {}
 expect read_paste("stars,text") == Paste { has_version_column: false }
 expect not read_paste(",Rating,Review\n7.3,1,Crashes").has_version_column

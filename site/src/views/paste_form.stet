@@ -91,6 +91,12 @@ pub view PasteForm(children: view(), on.dealt) {
       </uploads.FileButton>
     </div>
     if not @file_problem.is_empty() { <p class="alert danger" role="alert">{@file_problem}</p> }
+    if @paste.needs_headings {
+      <p class="alert danger" role="alert">
+        "These columns can't be told apart, so nothing can be dealt. "
+        "Make the first row their headings, with “Stars”, “Version” and “Review” over those three."
+      </p>
+    }
     if not @paste.has_version_column {
       <p class="alert warning">
         "No version column was found, so these reviews will have no version. "
