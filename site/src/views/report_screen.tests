@@ -162,3 +162,37 @@ test "the printed comparison and its exports give each side's unknown groups" {
     "Art 60% exact 45% + ? 45–95% −15 ? −15 to +35 Can't tell yet",
   ]
 }
+
+// Returns the one quote that the report has, which must be the same in both of its exports.
+fn only_quote(tab: BrowserTab) -> Text {
+  (markdown, sheet) = (downloaded(tab, "Markdown"), downloaded(tab, "CSV"))
+  [_, [.., quote]] = csv.rows(sheet.replace("\u{feff}", ""), ',') else panic("there's one quote")
+  expect tab.texts(css("blockquote")) == [quote]
+  expect markdown.contains("\n> “{quote.replace("<", "\\<")}” (1★, 1.0, ")
+  quote
+}
+
+fn quote_from_card(pasted: Str, feature: Str, judgment: Str) -> Text {
+  tab = start_with(pasted)
+  mark(tab, feature, judgment, "Complaint")
+  tab.press("n")
+  only_quote(tab)
+}
+
+test "a quote isn't cut at a period that a lowercase letter or a digit follows" {
+  set_time_limit(240s)
+  (text, feature, judgment, cut): (Text, Text, Text, Text?) = each(
+    ("I would not say the U.S. servers are stable", "servers", "stable", none),
+    ("Nobody thinks 1 vs. 1 matchmaking is fair", "matchmaking", "fair", none),
+    ("The ads are fine at 1st but by lv. 5 they never stop", "ads", "fine", none),
+    ("I wish I could say... the controls are good", "controls", "good", none),
+    (
+      "Nice art. Not even the Lv. 20 boss is hard. Bye",
+      "boss",
+      "hard",
+      "… Not even the Lv. 20 boss is hard. …",
+    ),
+    ("Nice art! the ads are endless", "ads", "endless", "… the ads are endless"),
+  )
+  expect quote_from_card("1,1.0,{text}", feature, judgment) == (cut else text)
+}
