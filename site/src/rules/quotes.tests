@@ -1,5 +1,6 @@
 import ./fixtures { alike, art, crashes, mark, read_from, study_of }
 import ./groups { Review }
+import ./marks { Span }
 
 test "quotes are shared out by each group's estimate, and not by how much of it was read" {
   var study = study_of(alike(100, 1) + alike(300, 2))
@@ -37,4 +38,58 @@ test "a quote is always the player's own words, wherever the mark lies" (text: T
   var study = study_of([Review { stars: 1, version: "", text }])
   read_from(edit study, 0, [mark(art, at: at)])
   expect text.contains(from_sample(study, art, 1)[0].words())
+}
+
+// A word, and what comes between it and the word before.
+table Step        | gap: Str     | word: Str | begins_sentence: Bool {
+  space           | " "          | "Ads"     | false
+  comma           | ", "         | "but"     | false
+  version         | "."          | "2"       | false
+  initials        | ". "         | "servers" | false
+  level           | ". "         | "20"      | false
+  two_spaces      | ".  "        | "étaient" | false
+  wide_space      | ". \u{3000}" | "٣"       | false
+  trailing_off    | "... "       | "плохо"   | false
+  period          | ". "         | "The"     | true
+  dots            | "... "       | "Étant"   | true
+  caseless        | ". "         | "광고"    | true
+  emoji           | ". "         | "👎"      | true
+  exclaimed       | "!!! "       | "the"     | true
+  asked           | "? "         | "20"      | true
+  asked_then_dots | "? ... "     | "Well"    | true
+  line            | "\n"         | "the"     | true
+  period_and_line | ". \r\n\r\n" | "20"      | true
+  wide_period     | "。"         | "ads"     | true
+  wide_exclaimed  | "！"         | "好"      | true
+  wide_asked      | "？"         | "5"       | true
+}
+
+data Word { span: Span, sentence: Size }
+
+test "a quote is all of the sentences that its highlights are in, and no more" (
+  steps: List<Step>,
+  one: u8,
+  other: u8,
+) {
+  var sentences: List<Text> = ["So"]
+  var words: List<Word> = [Word { span: Span { start: 0, end: 2 }, sentence: 0 }]
+  for step in steps {
+    sentences[sentences.size - 1] += step.gap
+    if step.begins_sentence { sentences.push("") }
+    start = sentences.join("").size
+    sentences[sentences.size - 1] += step.word
+    words.push(Word {
+      span: Span { start, end: start + step.word.size },
+      sentence: sentences.size - 1,
+    })
+  }
+
+  (feature, judgment) = (words[one % words.size], words[other % words.size])
+  var study = study_of([Review { stars: 1, version: "", text: sentences.join("") }])
+  read_from(edit study, 0, [Mark { theme: art, feature: feature.span, judgment: judgment.span }])
+  quote = copy from_sample(study, art, 1)[0]
+  (first, last) =
+    (min(feature.sentence, judgment.sentence), max(feature.sentence, judgment.sentence))
+  expect quote.words() == sentences[first..last + 1].join("").trim()
+  expect quote.has_before == (first > 0) and quote.has_after == (last < sentences.size - 1)
 }
