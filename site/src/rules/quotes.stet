@@ -1,4 +1,5 @@
 // Picks the quotes that stand for a theme.
+import unicode
 import ./estimate { likely_part }
 import ./findings { tally }
 import ./groups { Stars }
@@ -74,8 +75,11 @@ fn quote_of(study: Study, place: Place, marks: [Mark], theme: Theme, origin: Ori
   pieces = pieces_of(review.text)
   marked = mark.feature.joined(mark.judgment)
 
-  before = pieces.find_last_where(piece => piece.span.end <= marked.start and ends_sentence(piece))
-  after = pieces.find_where(piece => piece.span.start >= marked.end and ends_sentence(piece))
+  before = pieces.find_last_where(
+    piece => piece.span.end <= marked.start and has_ending(review.text, piece)
+  )
+  after =
+    pieces.find_where(piece => piece.span.start >= marked.end and has_ending(review.text, piece))
   start = before.map(at => at + 1) else 0
   end = after.map(at => at + 1) else pieces.size
   Quote {
@@ -90,7 +94,28 @@ fn quote_of(study: Study, place: Place, marks: [Mark], theme: Theme, origin: Ori
   }
 }
 
-// A period needs a space after it, or it may be part of a version's number.
-fn ends_sentence(piece: Piece) -> Bool {
-  [". ", "! ", "? ", "\n", "。", "！", "？"].any(ending => piece.text.contains(ending))
+fn has_ending(text: Str, piece: Piece) -> Bool {
+  for (at, _) in unicode.char_indices(piece.text) {
+    if starts_with_ending(text[piece.span.start + at..]) { return true }
+  }
+
+  false
+}
+
+// A period needs a space after it, or it may be part of a version's number. If a lowercase letter
+// or a digit comes next, it's taken for an abbreviation's, as in "U.S. servers" and "Lv. 20".
+fn starts_with_ending(rest: Str) -> Bool {
+  if rest.strip_prefix(". ") is some(after) {
+    next = without_spaces(after).chars.first() else return true
+    return not (unicode.is_lower(next) or unicode.is_digit(next))
+  }
+
+  ["! ", "? ", "\n", "。", "！", "？"].any(ending => rest.starts_with(ending))
+}
+
+// Drops the spaces of any width that the text begins with.
+fn without_spaces(text: Str) -> Str { unicode.split_prefix_where(text, is_space).1 }
+
+fn is_space(character: Char) -> Bool {
+  character.is_space() or unicode.category(character) == :space_separator
 }
