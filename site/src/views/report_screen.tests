@@ -196,3 +196,36 @@ test "a quote isn't cut at a period that a lowercase letter or a digit follows" 
   )
   expect quote_from_card("1,1.0,{text}", feature, judgment) == (cut else text)
 }
+
+test "a quote keeps the signs that open its sentence, and takes none from the next" {
+  set_time_limit(240s)
+  (text, feature, judgment, quote): (Text, Text, Text, Text) = each(
+    ("Good story. <30 fps is unplayable", "fps", "unplayable", "… <30 fps is unplayable"),
+    ("Nice art. $20 for one skin is robbery", "skin", "robbery", "… $20 for one skin is robbery"),
+    ("Nice art. $20 for one skin is robbery", "art", "Nice", "Nice art. …"),
+    (
+      "I ranked up. -50 points for a disconnect is unfair",
+      "points",
+      "unfair",
+      "… -50 points for a disconnect is unfair",
+    ),
+    (`Lovely music. "Free" gems are fake`, "gems", "fake", `… "Free" gems are fake`),
+    (
+      "Buen juego. ¿Por qué hay anuncios eternos?",
+      "anuncios",
+      "eternos",
+      "… ¿Por qué hay anuncios eternos?",
+    ),
+  )
+  expect quote_from_card("1,1.0,{text}", feature, judgment) == quote
+}
+
+test "a quote keeps its opening sign under a title, whether it's from a card or a search" {
+  set_time_limit(120s)
+  tab = start_with("Stars,Version,Title,Review\n1,1.0,Greedy,$20 for one skin is robbery")
+  is_searched = each(false, true)
+  if is_searched { open_result(tab, "skin") }
+  mark(tab, "skin", "robbery", "Complaint")
+  if is_searched { tab.click("Done") } else { tab.press("n") }
+  expect only_quote(tab) == "… $20 for one skin is robbery"
+}
