@@ -41,41 +41,64 @@ test "a quote is always the player's own words, wherever the mark lies" (text: T
 }
 
 // A word, and what comes between it and the word before.
-table Step        | gap: Str     | word: Str | begins_sentence: Bool {
-  space           | " "          | "Ads"     | false
-  comma           | ", "         | "but"     | false
-  version         | "."          | "2"       | false
-  initials        | ". "         | "servers" | false
-  level           | ". "         | "20"      | false
-  two_spaces      | ".  "        | "étaient" | false
-  wide_space      | ". \u{3000}" | "٣"       | false
-  trailing_off    | "... "       | "плохо"   | false
-  period          | ". "         | "The"     | true
-  dots            | "... "       | "Étant"   | true
-  caseless        | ". "         | "광고"    | true
-  emoji           | ". "         | "👎"      | true
-  exclaimed       | "!!! "       | "the"     | true
-  asked           | "? "         | "20"      | true
-  asked_then_dots | "? ... "     | "Well"    | true
-  line            | "\n"         | "the"     | true
-  period_and_line | ". \r\n\r\n" | "20"      | true
-  wide_period     | "。"         | "ads"     | true
-  wide_exclaimed  | "！"         | "好"      | true
-  wide_asked      | "？"         | "5"       | true
+table Step        | gap: Str      | word: Str | begins_sentence: Bool {
+  space           | " "           | "Ads"     | false
+  comma           | ", "          | "but"     | false
+  version         | "."           | "2"       | false
+  initials        | ". "          | "servers" | false
+  level           | ". "          | "20"      | false
+  two_spaces      | ".  "         | "étaient" | false
+  wide_space      | ". \u{3000}"  | "٣"       | false
+  trailing_off    | "... "        | "плохо"   | false
+  period          | ". "          | "The"     | true
+  dots            | "... "        | "Étant"   | true
+  caseless        | ". "          | "광고"    | true
+  emoji           | ". "          | "👎"      | true
+  exclaimed       | "!!! "        | "the"     | true
+  asked           | "? "          | "20"      | true
+  asked_then_dots | "? ... "      | "Well"    | true
+  line            | "\n"          | "the"     | true
+  period_and_line | ". \r\n\r\n"  | "20"      | true
+  wide_period     | "。"          | "ads"     | true
+  wide_exclaimed  | "！"          | "好"      | true
+  wide_asked      | "？"          | "5"       | true
+  bracketed       | "。」"        | "好"      | true
+  quoted          | "！”，"       | "好"      | true
+  in_french       | " ! » "       | "Les"     | true
+  indented        | "\n \u{3000}" | "The"     | true
+}
+
+// The signs that a sentence may open with.
+table Opening | signs: Str {
+  nothing     | ""
+  less_than   | "<"
+  spaced      | "< "
+  price       | "~$"
+  minus       | "-"
+  bullet      | "• "
+  point       | "."
+  straight    | "\""
+  curly       | "“"
+  french      | "« "
+  spanish     | "¡¿"
+  bracket     | "(#"
+  corner      | "「"
 }
 
 data Word { span: Span, sentence: Size }
 
 test "a quote is all of the sentences that its highlights are in, and no more" (
-  steps: List<Step>,
+  first_opening: Opening,
+  steps: List<(Step, Opening)>,
   one: u8,
   other: u8,
 ) {
-  var sentences: List<Text> = ["So"]
-  var words: List<Word> = [Word { span: Span { start: 0, end: 2 }, sentence: 0 }]
-  for step in steps {
+  at = first_opening.signs.size
+  var sentences: List<Text> = ["{first_opening.signs}So"]
+  var words: List<Word> = [Word { span: Span { start: at, end: at + 2 }, sentence: 0 }]
+  for (step, opening) in steps {
     sentences[sentences.size - 1] += step.gap
-    if step.begins_sentence { sentences.push("") }
+    if step.begins_sentence { sentences.push(opening.signs) }
     start = sentences.join("").size
     sentences[sentences.size - 1] += step.word
     words.push(Word {
