@@ -1,11 +1,11 @@
 // Picks the quotes that stand for a theme.
-import unicode
 import ./estimate { likely_part }
 import ./findings { tally }
 import ./groups { Stars }
 import ./marks { Mark, Theme }
 import ./names { positions }
 import ./sample { Place }
+import ./sentences { sentences_around }
 import ./study { Study }
 import ./words { Piece, pieces_of }
 
@@ -73,49 +73,15 @@ fn quote_of(study: Study, place: Place, marks: [Mark], theme: Theme, origin: Ori
   mark = try marks.first_where(it => it.theme.is_like(theme))
   review = study.review_at(place)
   pieces = pieces_of(review.text)
-  marked = mark.feature.joined(mark.judgment)
-
-  before = pieces.find_last_where(
-    piece => piece.span.end <= marked.start and has_ending(review.text, piece)
-  )
-  after =
-    pieces.find_where(piece => piece.span.start >= marked.end and has_ending(review.text, piece))
-  start = before.map(at => at + 1) else 0
-  end = after.map(at => at + 1) else pieces.size
+  (start, end) = sentences_around(mark.feature.joined(mark.judgment), review.text, pieces)
   Quote {
     place,
     origin,
     stars: review.stars,
     version: review.version,
     mark,
-    pieces: pieces[start..end],
+    pieces: pieces.filter_map(piece => piece.part(start, end)),
     has_before: start > 0,
-    has_after: end < pieces.size,
+    has_after: end < review.text.size,
   }
-}
-
-fn has_ending(text: Str, piece: Piece) -> Bool {
-  for (at, _) in unicode.char_indices(piece.text) {
-    if starts_with_ending(text[piece.span.start + at..]) { return true }
-  }
-
-  false
-}
-
-// A period needs a space after it, or it may be part of a version's number. If a lowercase letter
-// or a digit comes next, it's taken for an abbreviation's, as in "U.S. servers" and "Lv. 20".
-fn starts_with_ending(rest: Str) -> Bool {
-  if rest.strip_prefix(". ") is some(after) {
-    next = without_spaces(after).chars.first() else return true
-    return not (unicode.is_lower(next) or unicode.is_digit(next))
-  }
-
-  ["! ", "? ", "\n", "。", "！", "？"].any(ending => rest.starts_with(ending))
-}
-
-// Drops the spaces of any width that the text begins with.
-fn without_spaces(text: Str) -> Str { unicode.split_prefix_where(text, is_space).1 }
-
-fn is_space(character: Char) -> Bool {
-  character.is_space() or unicode.category(character) == :space_separator
 }

@@ -40,6 +40,43 @@ test "a quote is always the player's own words, wherever the mark lies" (text: T
   expect text.contains(from_sample(study, art, 1)[0].words())
 }
 
+test "a quote's pieces say where they are, so its highlights land on the right words" (
+  parts: List<(Text, Step, Opening)>,
+  at: u8,
+) {
+  text = parts.map(((any_text, step, opening)) => "{any_text}{step.gap}{opening.signs}").join("")
+  var study = study_of([Review { stars: 1, version: "", text }])
+  read_from(edit study, 0, [mark(art, at: at)])
+  pieces = copy from_sample(study, art, 1)[0].pieces
+  expect pieces.all(piece => text[piece.span.start..piece.span.end] == piece.text)
+  expect pieces.any(piece => piece.span.start <= at < piece.span.end) == (at < text.size)
+}
+
+// Returns each different quote that marking a single word can give.
+fn quotes_in(text: Str) -> List<Text> {
+  var quotes = List<Text>()
+  for word in pieces_of(text).filter(piece => piece.is_word) {
+    var study = study_of([Review { stars: 1, version: "", text }])
+    read_from(edit study, 0, [Mark { theme: art, feature: word.span, judgment: word.span }])
+    quote = from_sample(study, art, 1)[0].text()
+    if not quotes.has(quote) { quotes.push(quote) }
+  }
+
+  quotes
+}
+
+test quotes_in {
+  "Ads are endless. :("      => ["Ads are endless. :("]
+  "!!! Do not buy"           => ["!!! Do not buy"]
+  "Greedy\n... And slow"     => ["Greedy …", "… ... And slow"]
+  "Fun. :)\n- Slow"          => ["Fun. :) …", "… - Slow"]
+  `"好玩。"广告。"免费"`     => [`"好玩。" …`, "… 广告。 …", `… "免费"`]
+  `Tiny at 6". "Free" gems`  => [`Tiny at 6". …`, `… "Free" gems`]
+  `6"太小！”，"免费"`        => [`6"太小！”， …`, `… "免费"`]
+  "Gut. »Gratis« ist nichts" => ["Gut. …", "… »Gratis« ist nichts"]
+  "Even Dr. Moss is dull"    => ["Even Dr. …", "… Moss is dull"]
+}
+
 // A word, and what comes between it and the word before.
 table Step        | gap: Str      | word: Str | begins_sentence: Bool {
   space           | " "           | "Ads"     | false
@@ -85,6 +122,12 @@ table Opening | signs: Str {
   corner      | "「"
 }
 
+// A straight quotation mark is closed after the first word. Left open, it would make the next one
+// its partner, as in "好玩。"广告.
+fn Opening.partner(self) -> Text {
+  if self == :straight { `"` } else { "" }
+}
+
 data Word { span: Span, sentence: Size }
 
 test "a quote is all of the sentences that its highlights are in, and no more" (
@@ -94,13 +137,14 @@ test "a quote is all of the sentences that its highlights are in, and no more" (
   other: u8,
 ) {
   at = first_opening.signs.size
-  var sentences: List<Text> = ["{first_opening.signs}So"]
+  var sentences: List<Text> = ["{first_opening.signs}So{first_opening.partner()}"]
   var words: List<Word> = [Word { span: Span { start: at, end: at + 2 }, sentence: 0 }]
   for (step, opening) in steps {
     sentences[sentences.size - 1] += step.gap
     if step.begins_sentence { sentences.push(opening.signs) }
     start = sentences.join("").size
     sentences[sentences.size - 1] += step.word
+    if step.begins_sentence { sentences[sentences.size - 1] += opening.partner() }
     words.push(Word {
       span: Span { start, end: start + step.word.size },
       sentence: sentences.size - 1,

@@ -4,6 +4,14 @@ import ./marks { Span }
 
 pub data Piece { span: Span, text: Text, is_word: Bool }
 
+// Returns as much of the piece as lies between these two places in the review.
+pub fn Piece.part(self, start: Size, end: Size) -> Piece? {
+  (from, to) = (max(start, @span.start), min(end, @span.end))
+  if from >= to { return none }
+  text = @text[from - @span.start..to - @span.start]
+  Piece { span: Span { start: from, end: to }, text, is_word: @is_word }
+}
+
 // A letter joins the letters beside it. An emoji, or a character from a script that's written
 // without spaces, is a word by itself.
 type Kind = letter | alone | gap
