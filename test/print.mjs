@@ -87,8 +87,8 @@ async function printsWhatTheScreenHas(tab, seed) {
   }
 }
 
-// A longer search can be asked for, as in `SITE=site/tmp/site test/print.mjs 200`.
-const studies = Number(process.argv[2] ?? 8);
+// slow/print.sh asks for more.
+const studies = Number(process.argv[2] ?? 4);
 
 await withBrowser(async open => {
   for (let seed = 1; seed <= studies; seed++) {

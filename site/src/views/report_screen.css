@@ -41,4 +41,12 @@ aside > button { width: 100%; }
   .report-screen { display: block; }
   aside { display: none; }
   .paper { padding: 0; border: 0; box-shadow: none; print-color-adjust: exact; }
+
+  /* Chromium can lose a row of a grid that runs over several sheets, so these are plain blocks. */
+  .paper, .comparison { display: block; }
+  .paper > :not(h1) { margin-top: 1rem; }
+  .comparison > :not(h2) { margin-top: 0.6rem; }
+  .paper h2 { margin-top: 2.25rem; break-after: avoid; }
+  .comparison h3 { margin-top: 1.2rem; }
+  .comparison :global(tr) { break-inside: avoid; }
 }
