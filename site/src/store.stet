@@ -29,6 +29,9 @@ pub var is_loading = true
 pub var edition = 0
 pub var was_unreadable = false
 
+// The browser wouldn't read what's saved, so there may be a study that the page can't see.
+pub live is_unavailable = @shelf.is_unavailable
+
 // Every page test checks this after each event, so a change that isn't saved fails any test that
 // makes it.
 tested claim @study.groups.is_empty() or saved_study() == @study

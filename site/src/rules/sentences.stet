@@ -3,7 +3,8 @@ import unicode
 import ./marks { Span }
 import ./words { Piece }
 
-// Returns the start and the end of the whole sentences that `marked` lies in. `pieces` is the text's.
+// Returns the start and the end of the whole sentences that `marked` lies in. `pieces` is the
+// text's.
 pub fn sentences_around(marked: Span, text: Str, pieces: [Piece]) -> (Size, Size) {
   claim result.0 <= marked.start and min(marked.end, text.size) <= result.1
 
@@ -51,8 +52,12 @@ fn starts_with_ending(rest: Str) -> Bool {
 fn trails(sign: Char, at: Size, later: Str, text: Str) -> Bool {
   is_joined_to_next = text[..at].ends_with(" ") and not later.chars.any(is_space)
   if is_joined_to_next { return false }
-  if sign == '"' { return has_open_quote(text[..at]) and not has_open_quote(text[at + 1..]) }
-  unicode.category(sign) is :close_punctuation | :final_punctuation or "!?,;，、；".contains("{sign}")
+  if sign == '"' {
+    return has_open_quote(text[..at]) and not has_open_quote(text[at + 1..])
+  }
+
+  unicode.category(sign) is :close_punctuation | :final_punctuation
+    or "!?,;，、；".contains("{sign}")
 }
 
 // A straight quotation mark only shows which it is by where its partner lies.

@@ -6,6 +6,8 @@
   padding-top: clamp(1.5rem, 7vh, 4rem);
 }
 
+.unavailable { grid-column: 1 / -1; margin: 0; }
+
 .pitch { display: grid; gap: 1.5rem; }
 
 h1 { margin: 0; font-size: clamp(2.1rem, 4.2vw, 3.3rem); line-height: 1.08; letter-spacing: -0.02em; }

@@ -17,6 +17,13 @@ action open_backup(file: File) {
 
 pub view Welcome() {
   <main class="welcome">
+    // This comes before every button that starts a study, even on a phone.
+    if store.is_unavailable {
+      <p class="alert danger unavailable" role="alert">
+        "This browser wouldn't read what's saved in it. Reloading the page may help. "
+        "If you have a study here, starting another may replace it."
+      </p>
+    }
     <section class="pitch">
       <h1>"Read sixty reviews." <br/> <em>"Hear from thousands."</em></h1>
       <p class="lead">
