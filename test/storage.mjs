@@ -39,10 +39,11 @@ function breakStorage(fault, count) {
 
 const texts = (tab, selector) => tab.run(selector => steps.texts(selector), selector);
 
-// A save reaches the disk, and any other tab, a moment after it's made.
+// Waits until whatever the action changes is saved, and other tabs have had time to hear of it.
 async function act(tab, action, ...values) {
   await tab.run(action, ...values);
-  await sleep(500);
+  await tab.run(() => steps.saved());
+  await sleep(300);
 }
 
 async function readOneOfThree() {
@@ -76,12 +77,13 @@ async function openBackup(text) {
   chosen.items.add(new File([text], "backup.json"));
   const field = Object.assign(document.querySelector("input[accept='.json']"), { files: chosen.files });
   field.dispatchEvent(new Event("change", { bubbles: true }));
+  await steps.until(() => !field.isConnected || document.body.innerText.includes("isn't a backup"), "an answer");
 }
 
 async function worksWithStorageBlocked(tab) {
   await tab.load(breakStorage, "blocked", 1000);
   assert.deepEqual(await texts(tab, "main [role=alert]"), [warning]);
-  await act(tab, readOneOfThree);
+  await tab.run(readOneOfThree);
   assert.deepEqual(await texts(tab, "h1"), ["Review 2 of 3"]);
 
   const [backup, other] = [await tab.run(downloadBackup), await tab.another()];
@@ -105,8 +107,8 @@ async function everythingSaved() {
 
 // Whatever has gone wrong, a tab has either a study or the warning.
 async function expectNoEmptyLook(tab, story) {
-  const hasStudy = (await texts(tab, "[role=tab]")).length > 0;
-  assert.deepEqual(await texts(tab, "main [role=alert]"), hasStudy ? [] : [warning], `It looks empty: ${story}`);
+  const [screens, alerts] = await tab.run(() => ["[role=tab]", "main [role=alert]"].map(steps.texts));
+  assert.deepEqual(alerts, screens.length > 0 ? [] : [warning], `It looks empty: ${story}`);
 }
 
 async function doAllButStart() {
@@ -119,11 +121,15 @@ async function doAllButStart() {
 async function neverLooksEmpty(tab, fault, isOpenFirst) {
   const story = `${fault}, in a tab that was opened ${isOpenFirst ? "before" : "after"} the study was saved`;
   const other = await tab.another();
-  if (isOpenFirst) await tab.load(breakStorage, fault, 0);
-  if (isOpenFirst) await tab.run(() => (window.failures = 1));
+  if (isOpenFirst) {
+    await tab.load(breakStorage, fault, 0);
+    await tab.run(() => (window.failures = 1));
+  }
+
   await act(other, () => steps.deal("1,1.0,The ads are endless\n".repeat(3)));
   const saved = await other.run(everythingSaved);
   if (!isOpenFirst) await tab.load(breakStorage, fault, 1);
+  await act(tab, () => steps.until(() => window.failures <= 0, "the failure"));
   await expectNoEmptyLook(tab, story);
 
   await act(tab, doAllButStart);

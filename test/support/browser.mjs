@@ -63,8 +63,12 @@ function addSteps() {
   window.steps = {
     click,
     type,
+    until,
     texts: selector => all(selector).map(it => it.innerText.trim()),
     loaded: () => until(() => all("main:not([aria-busy])").length, "a screen"),
+
+    // The page objects to being closed until its changes are on disk.
+    saved: () => until(() => dispatchEvent(new Event("beforeunload", { cancelable: true })), "it saved"),
     async deal(pasted) {
       await type("textarea", pasted);
       await click("Shuffle and deal");
