@@ -73,7 +73,7 @@ fn quote_of(study: Study, place: Place, marks: [Mark], theme: Theme, origin: Ori
   mark = try marks.first_where(it => it.theme.is_like(theme))
   review = study.review_at(place)
   pieces = pieces_of(review.text)
-  (start, end) = sentences_around(mark.feature.joined(mark.judgment), review.text, pieces)
+  (start, end) = sentences_around(mark, review.text, pieces)
   Quote {
     place,
     origin,

@@ -1,12 +1,15 @@
 // Finds where a review's sentences begin and end.
 import unicode
-import ./marks { Span }
+import ./marks { Mark }
 import ./words { Piece }
 
-// Returns the start and the end of the whole sentences that `marked` lies in. `pieces` is the
+// Returns the start and the end of the whole sentences that the mark lies in. `pieces` is the
 // text's.
-pub fn sentences_around(marked: Span, text: Str, pieces: [Piece]) -> (Size, Size) {
-  claim result.0 <= marked.start and min(marked.end, text.size) <= result.1
+pub fn sentences_around(mark: Mark, text: Str, pieces: [Piece]) -> (Size, Size) {
+  claim result.0 <= mark.feature.start and min(mark.feature.end, text.size) <= result.1
+  claim result.0 <= mark.judgment.start and min(mark.judgment.end, text.size) <= result.1
+
+  marked = mark.feature.joined(mark.judgment)
 
   // Signs with no word after them, such as a last ":(", stay with the sentence before.
   gaps = pieces.filter(piece => not piece.is_word and piece.span.end < text.size)
