@@ -1,5 +1,5 @@
 #!/bin/sh
-# Prints many more drawn reports than the gate does, which takes about five minutes.
+# Prints many more drawn reports than the gate does, which takes about six minutes.
 # Run it from the project's top.
 set -e
 stet build

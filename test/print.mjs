@@ -72,8 +72,15 @@ async function blocksOnScreen(tab) {
   return blocks.map(squeezed).filter(block => block !== "");
 }
 
+// This runs in the page, so that a study is dealt the same way each time.
+function fixShuffle() {
+  let count = 0;
+  crypto.getRandomValues = numbers => numbers.fill(++count);
+}
+
 async function printsWhatTheScreenHas(tab, seed) {
   const study = drawStudy(randomFrom(seed));
+  await tab.load(fixShuffle);
   await tab.run(openReport, study);
   const blocks = await blocksOnScreen(tab);
   const times = (block, text) => text.split(block).length - 1;
