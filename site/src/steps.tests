@@ -24,10 +24,11 @@ pub fn only_new() -> Text { css("input[value=only_new]") }
 
 pub fn word(text: Str) -> Text { css(".word", text: text) }
 
-// Clicks the feature and the judgment, and then the verdict's button.
-pub fn mark(tab: BrowserTab, feature: Str, judgment: Str, verdict: Str) {
+// Clicks the feature and the judgment, types the topic if one is given, and presses the verdict.
+pub fn mark(tab: BrowserTab, feature: Str, judgment: Str, verdict: Str, topic: Str? = none) {
   tab.click(word(feature))
   tab.click(word(judgment))
+  if topic is some(name) { tab.type("Topic", name) }
   tab.click(verdict)
 }
 
@@ -65,10 +66,30 @@ pub fn read_small() -> BrowserTab {
   tab
 }
 
-pub fn add_batch(tab: BrowserTab, pasted: Str) {
+// This leaves the form open, with nothing dealt.
+pub fn paste_batch(tab: BrowserTab, pasted: Str) {
   tab.click("Add reviews")
   tab.paste("Reviews", pasted)
+}
+
+pub fn add_batch(tab: BrowserTab, pasted: Str) {
+  paste_batch(tab, pasted)
   tab.click("Shuffle and deal")
+}
+
+pub fn start_over(tab: BrowserTab, answer: Str = "Erase everything") {
+  for button in ["More", "Start over…", answer] { tab.click(button) }
+}
+
+// Returns the backup's text.
+pub fn save_backup(tab: BrowserTab) -> Text {
+  for button in ["More", "Save a backup"] { tab.click(button) }
+  tab.downloads().last()?.text() else panic("it was downloaded")
+}
+
+pub fn open_backup(tab: BrowserTab, backup: Str) {
+  tab.add_file("backup.json", "application/json", backup.bytes)
+  tab.type(css("input[accept='.json']"), "backup.json")
 }
 
 pub fn compare(tab: BrowserTab, after: Str = "1.1") {

@@ -1,5 +1,7 @@
 import test_tabs { BrowserTab, css, open_tab, role, wait }
-import ./steps { launch, mark, open_result, read_two, start_with, work_file }
+import ./steps {
+  launch, mark, open_backup, open_result, read_two, save_backup, start_over, start_with, work_file,
+}
 
 with test_tabs
 
@@ -47,15 +49,11 @@ test "a finished card is still finished after a reload" {
   expect tab.is_visible("1 of 100 reviews read")
 }
 
-fn prepare_batch(tab: BrowserTab) {
-  tab.click("Add reviews")
-  tab.paste("Reviews", "2,1.2,Slow.\n".repeat(50))
-}
+const later_batch = "2,1.2,Slow.\n".repeat(50)
 
 test "a later batch and its cards are still there after a reload" {
   tab = start_with(launch())
-  prepare_batch(tab)
-  tab.click("Shuffle and deal")
+  steps.add_batch(tab, later_batch)
   tab.reload()
   expect tab.is_visible("0 of 150 reviews read") and tab.is_visible("Review 1 of 90")
 }
@@ -64,11 +62,10 @@ test "a backup that was opened is still there after a reload" {
   set_time_limit(120s)
   tab = start_with(launch())
   read_two(tab)
-  for button in ["More", "Save a backup"] { tab.click(button) }
+  saved = save_backup(tab)
 
   phone = open_tab("/", browser: "phone")
-  phone.add_file("backup.json", "application/json", tab.downloads()[0].body)
-  phone.type(css("input[accept='.json']"), "backup.json")
+  open_backup(phone, saved)
   phone.reload()
   expect phone.is_visible("Review 3 of 30") and phone.texts(css("aside .share")) == ["30% + ?"]
 }
@@ -78,8 +75,7 @@ test "work that a tab saves just after another has added a batch doesn't lose th
   tab = start_with(launch())
   read_two(tab)
   stale = tab.stored_file(work_file(tab)) else panic("the work has been saved")
-  prepare_batch(tab)
-  tab.click("Shuffle and deal")
+  steps.add_batch(tab, later_batch)
   wait(1s)
 
   // This is the save of a tab that has yet to hear of the batch.
@@ -101,7 +97,7 @@ fn read_numbered(tab: BrowserTab) {
 }
 
 fn start_over_with(tab: BrowserTab, pasted: Str) {
-  for button in ["More", "Start over…", "Erase everything"] { tab.click(button) }
+  start_over(tab)
   tab.paste("Reviews", pasted)
   tab.click("Shuffle and deal")
 }
@@ -127,11 +123,7 @@ test "whatever a tab couldn't save, it's never mixed with another tab's new stud
   (tab, other) = (start_with(numbered(40)), open_tab("/"))
   tab.set_storage_full(true)
   read_numbered(tab)
-  if has_batch {
-    prepare_batch(tab)
-    tab.click("Shuffle and deal")
-  }
-
+  if has_batch { steps.add_batch(tab, later_batch) }
   wait(1s)
   tab.set_storage_full(false)
   start_over_with(other, numbered(new_size))
@@ -159,12 +151,11 @@ test "an older study, whose work has no key of its own, still opens, saves and i
   tab.reload()
   expect tab.is_visible("Review 4 of 30")
 
-  prepare_batch(tab)
-  tab.click("Shuffle and deal")
+  steps.add_batch(tab, later_batch)
   tab.reload()
   expect tab.is_visible("3 of 150 reviews read")
 
-  for button in ["More", "Start over…", "Erase everything"] { tab.click(button) }
+  start_over(tab)
   wait(1s)
   expect ["decks", "work", "work_key"].all(key => tab.stored_file("study/{key}") is none)
 }

@@ -1,5 +1,8 @@
 import test_tabs { BrowserTab, css, open_tab, role, wait }
-import ../steps { add_batch, arts, compare, crashes, read_cards, read_small, start_with, word }
+import ../steps {
+  add_batch, arts, compare, crashes, mark, open_backup, read_cards, read_small, save_backup,
+  start_with,
+}
 
 with test_tabs
 
@@ -40,16 +43,16 @@ test "the sides are still there after a reload, in another tab, and from a backu
   other.click("Compare")
   compare(tab)
   tab.reload()
-  for button in ["Compare", "More", "Save a backup"] { tab.click(button) }
+  tab.click("Compare")
+  backup = save_backup(tab)
   wait(1s)
   expect rows(tab) == small_rows and rows(other) == small_rows
-  expect rows(opened_from(tab.downloads()[0].text())) == small_rows
+  expect rows(opened_from(backup)) == small_rows
 }
 
 fn opened_from(backup: Str) -> BrowserTab {
   phone = open_tab("/", browser: "phone")
-  phone.add_file("backup.json", "application/json", backup.bytes)
-  phone.type(css("input[accept='.json']"), "backup.json")
+  open_backup(phone, backup)
   phone.click("Compare")
   phone
 }
@@ -165,13 +168,7 @@ test "half a point is rounded away from zero, and a search changes no row or quo
   tab.click("Search")
   expect tab.has_text(css("tbody tr:last-child"), "1.1")
   tab.click(css("tbody tr:last-child .result"))
-  for topic in ["Crashes", "Ads"] {
-    for text in ["art", "gorgeous"] { tab.click(word(text)) }
-    tab.type("Topic", topic)
-    tab.press("tab")
-    tab.click("Complaint")
-  }
-
+  for topic in ["Crashes", "Ads"] { mark(tab, "art", "gorgeous", "Complaint", topic: topic) }
   tab.click("Done")
   expect tab.texts(css(".quoted .theme-tag")) == ["Complaint: Crashes", "Complaint: Ads"]
   tab.click("Compare")

@@ -41,10 +41,7 @@ test "a mark needs a feature, a judgment and a topic" {
 
 test "words that were filed under a topic are filed there next time" {
   tab = open_review()
-  tab.click(word("crashes"))
-  tab.click(word("time"))
-  tab.type("Topic", "Stability")
-  tab.click("Complaint")
+  mark(tab, "crashes", "time", "Complaint", topic: "Stability")
   tab.click("Next")
   tab.click(word("crashes"))
   expect tab.value("Topic") == "Stability"

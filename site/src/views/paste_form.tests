@@ -1,5 +1,5 @@
 import test_tabs { BrowserTab, css, open_tab, role, wait }
-import ../steps { includes_earlier, mark, only_new, start_with }
+import ../steps { includes_earlier, mark, only_new, paste_batch, start_over, start_with }
 
 with test_tabs
 
@@ -95,7 +95,7 @@ test "the same paste is shuffled differently each time" {
     tab.paste("Reviews", List.filled_by(200, number => "3,1.0,Number {number}").join("\n"))
     tab.click("Shuffle and deal")
     first_cards.add(tab.texts(css(".passage"))[0])
-    for button in ["More", "Start over…", "Erase everything"] { tab.click(button) }
+    start_over(tab)
   }
 
   expect first_cards.size > 1
@@ -111,8 +111,8 @@ const tuesday =
 fn paste_after_monday(pasted: Str) -> BrowserTab {
   tab = open_tab("/")
   tab.paste("Reviews", monday)
-  for button in ["Shuffle and deal", "Add reviews"] { tab.click(button) }
-  tab.paste("Reviews", pasted)
+  tab.click("Shuffle and deal")
+  paste_batch(tab, pasted)
   tab
 }
 
@@ -194,8 +194,7 @@ test "an answer is cleared when another tab deals a batch, but not when it reads
   wait(1s)
   expect tab.is_checked(only_new()) and tab.is_visible("1 of 50 reviews read")
 
-  other.click("Add reviews")
-  other.paste("Reviews", tuesday)
+  paste_batch(other, tuesday)
   for target in [only_new(), "Shuffle and deal"] { other.click(target) }
   wait(1s)
   expect question(tab) == asks(50, 0, 50) and is_unanswered(tab)
@@ -279,8 +278,7 @@ test "an answer never outlasts its paste" {
   (answer, pasted) = (each(includes_earlier(), only_new()), "5,1.0,Great game\n".repeat(3))
   tab = start_with("5,1.0,Great game")
   tab.add_file("cat.png", "image/png", [0x89, 0x50, 0xff])
-  tab.click("Add reviews")
-  tab.paste("Reviews", pasted)
+  paste_batch(tab, pasted)
   for change in Change.all {
     tab.click(answer)
     expect tab.is_checked(answer)
@@ -294,11 +292,7 @@ test "an answer never outlasts its paste" {
       :escape => tab.press("escape")
     }
 
-    if change is :dealing | :cancel | :escape {
-      tab.click("Add reviews")
-      tab.paste("Reviews", pasted)
-    }
-
+    if change is :dealing | :cancel | :escape { paste_batch(tab, pasted) }
     expect is_unanswered(tab)
   }
 }
@@ -390,8 +384,7 @@ test "a sheet's rows aren't dealt until their headings are put on top" {
   rows = "1\t1.0\tIt crashes badly\t2027-01-05\n5\t1.0\tLovely art\t2027-01-05\n".repeat(2)
   later = rows + "5\t1.0\t\t2027-01-06\n".repeat(2)
   tab = start_with(headings + rows)
-  tab.click("Add reviews")
-  tab.paste("Reviews", later)
+  paste_batch(tab, later)
   expect is_refused(tab) and question(tab) == []
 
   // This goes around the disabled button.

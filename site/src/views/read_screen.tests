@@ -1,5 +1,5 @@
 import test_tabs { BrowserTab, css, open_tab, role, wait }
-import ../steps { add_batch, launch, mark, open_result, start_with, word }
+import ../steps { add_batch, launch, mark, open_backup, open_result, start_with, word }
 
 with test_tabs
 
@@ -175,9 +175,8 @@ test "the stars, version and batch needn't match, but capitals and punctuation m
 test "a text that was filed in two ways has no offer, until the topics are merged" {
   set_time_limit(120s)
   tab = after_one_ad(3)
-  for text in ["ads", "endless"] { tab.click(word(text)) }
-  tab.type("Topic", "Pop-ups")
-  for button in ["Complaint", "Next"] { tab.click(button) }
+  mark(tab, "ads", "endless", "Complaint", topic: "Pop-ups")
+  tab.click("Next")
   tab.press("s")
   expect offered(tab) == [] and marked(tab) == []
 
@@ -246,8 +245,7 @@ const older_backup = `{"decks":{"grouping":"version_and_stars","groups":[{"label
 
 test "marks that were saved before there were offers are offered" {
   tab = open_tab("/")
-  tab.add_file("backup.json", "application/json", older_backup.bytes)
-  tab.type(css("input[accept='.json']"), "backup.json")
+  open_backup(tab, older_backup)
   tab.reload()
   expect tab.is_visible("Review 2 of 2") and offered(tab) == ["Complaint: Ads"]
 }
@@ -256,9 +254,8 @@ test "an offer fits a phone, even with a long topic" {
   set_time_limit(120s)
   tab = start_with(ads(2))
   tab.resize(360, 740)
-  for text in ["ads", "endless"] { tab.click(word(text)) }
-  tab.type("Topic", "W".repeat(60))
-  for button in ["Complaint", "Next"] { tab.click(button) }
+  mark(tab, "ads", "endless", "Complaint", topic: "W".repeat(60))
+  tab.click("Next")
   expect offered(tab) == ["Complaint: {"W".repeat(60)}"]
   expect not tab.overflows_horizontally(css("html"))
     and not tab.overflows_horizontally(css(".offer"))

@@ -95,9 +95,8 @@ test "the marking keys act on the result that's open, and not on the sample's ca
 fn file_game_under_freezes() -> BrowserTab {
   tab = start_with("1,1.0,This game is slow.\n".repeat(2))
   for target in [role(:tab, "Search"), css("tbody tr:last-child .result")] { tab.click(target) }
-  for text in ["game", "slow"] { tab.click(word(text)) }
-  tab.type("Topic", "Freezes")
-  for button in ["Complaint", "Done", role(:tab, "Read")] { tab.click(button) }
+  mark(tab, "game", "slow", "Complaint", topic: "Freezes")
+  for button in ["Done", role(:tab, "Read")] { tab.click(button) }
   tab
 }
 
@@ -121,9 +120,8 @@ test "how a search result was filed doesn't change where a card's mark is counte
 test "a search's quote joins the sample's topic, though the card spelled it in another case" {
   set_time_limit(120s)
   tab = file_game_under_freezes()
-  for text in ["game", "slow"] { tab.click(word(text)) }
-  tab.type("Topic", "freezes")
-  for button in ["Complaint", "Next", "Report"] { tab.click(button) }
+  mark(tab, "game", "slow", "Complaint", topic: "freezes")
+  for button in ["Next", "Report"] { tab.click(button) }
   expect tab.texts(css("h3")) == ["freezes"] and tab.is_visible("Found by search")
 }
 

@@ -1,18 +1,16 @@
 import test_tabs { BrowserTab, css, open_tab, role, wait }
-import ../steps { includes_earlier, launch, mark, only_new, open_result, read_two, start_with }
+import ../steps {
+  includes_earlier, launch, mark, only_new, open_backup, open_result, paste_batch, read_two,
+  start_with,
+}
 
 with test_tabs
-
-fn answer_start_over(tab: BrowserTab, answer: Str) {
-  for button in ["More", "Start over…", answer] { tab.click(button) }
-}
 
 test "a later export adds only its new reviews, which are unknown until they're read" {
   set_time_limit(120s)
   tab = start_with(launch())
   read_two(tab)
-  tab.click("Add reviews")
-  tab.paste("Reviews", launch() + "5,1.0,Lovely art and great music.\n".repeat(100))
+  paste_batch(tab, launch() + "5,1.0,Lovely art and great music.\n".repeat(100))
   tab.click(only_new())
   expect tab.texts(css(".summary")) == ["200 reviews in 3 groups"]
   tab.click(includes_earlier())
@@ -26,8 +24,7 @@ test "a later export adds only its new reviews, which are unknown until they're 
 
 test "pasting the same reviews again adds nothing" {
   tab = start_with(launch())
-  tab.click("Add reviews")
-  tab.paste("Reviews", launch())
+  paste_batch(tab, launch())
   tab.click(includes_earlier())
   expect tab.is_visible("No reviews to deal") and tab.is_disabled("Shuffle and deal")
 }
@@ -48,19 +45,16 @@ test "starting over asks first, and a backup brings everything back" {
   set_time_limit(120s)
   tab = start_with(launch())
   read_two(tab)
-  for button in ["More", "Save a backup"] { tab.click(button) }
-  answer_start_over(tab, "Cancel")
+  backup = steps.save_backup(tab)
+  steps.start_over(tab, answer: "Cancel")
   expect tab.is_visible("Review 3 of 30")
-  answer_start_over(tab, "Erase everything")
+  steps.start_over(tab)
 
   // A backup whose group has been made to look larger is refused.
-  backup = tab.downloads()[0].text()
-  tab.add_file("edited.json", "application/json", backup.replace("[60,30,10]", "[60,90,10]").bytes)
-  tab.type(css("input[accept='.json']"), "edited.json")
+  open_backup(tab, backup.replace("[60,30,10]", "[60,90,10]"))
   expect tab.is_visible("That file isn't a backup from this page.")
 
-  tab.add_file("backup.json", "application/json", backup.bytes)
-  tab.type(css("input[accept='.json']"), "backup.json")
+  open_backup(tab, backup)
   expect tab.is_visible("Review 3 of 30") and tab.texts(css("aside .share")) == ["30% + ?"]
 }
 
@@ -77,7 +71,7 @@ test "two tabs share one study, even when one erases what the other has open" {
   expect first.texts(css("tbody .share")) == ["60% + ?"]
 
   open_result(first, "ads")
-  answer_start_over(second, "Erase everything")
+  steps.start_over(second)
   wait(1s)
   expect first.is_visible("Start with your reviews") and first.count(role(:dialog)) == 0
 }
