@@ -1,7 +1,35 @@
+import csv
 import test_tabs { css, open_tab, role, wait }
-import ./steps { compare, launch, mark, read_two, start_with, work_file }
+import ./steps { ads, compare, downloaded, launch, mark, read_two, start_with, work_file }
 
 with test_tabs
+
+// This is the run that README.md shows.
+test "four reviews go from a paste to an estimate, and then to an exact count" {
+  set_time_limit(120s)
+  tab = open_tab("/")
+  tab.paste("Reviews", ads(3) + "5,1.0,Lovely art")
+  expect tab.texts(css(".summary")) == ["4 reviews in 2 groups"]
+  tab.click("Shuffle and deal")
+  mark(tab, "ads", "endless", "Complaint")
+  for button in ["Next", "Estimates"] { tab.click(button) }
+  expect tab.texts(css(".complaint tbody tr")) == ["Ads 75% + ? 25–100% 1 of 1"]
+  expect tab.attribute(css("tbody .share small"), "data-tip") == "Plus an unknown part of 1 review"
+  expect csv.rows(downloaded(tab, "CSV"), ',')[1][1..5] == ["Ads", "75%", "25–100%", "1"]
+
+  tab.click(role(:tab, "Read"))
+  mark(tab, "art", "Lovely", "Praise")
+  tab.click("Next")
+  for _ in 0..2 {
+    for button in ["Mark it the same way", "Next"] { tab.click(button) }
+  }
+
+  tab.click("Estimates")
+  expect tab.texts(css("tbody tr")) == ["Ads 75% exact 3 of 4", "Art 25% exact 1 of 4"]
+  expect tab.texts(css(".headline")) == ["Exactly 3 reviews out of 4"]
+  expect downloaded(tab, "Markdown")
+    .contains("### Ads\n\n75% of all reviews, by an exact count. Seen in 3 of the 4 read.\n")
+}
 
 test "the reader's place and marks are still there after a reload" {
   tab = start_with(launch())

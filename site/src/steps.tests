@@ -42,6 +42,8 @@ pub fn read_two(tab: BrowserTab) {
   tab.click("Next")
 }
 
+pub fn ads(count: Size) -> Text { "1,1.0,The ads are endless\n".repeat(count) }
+
 pub fn crashes(count: Size, version: Str) -> Text {
   "1,{version},The crashes are constant\n".repeat(count)
 }
@@ -94,6 +96,12 @@ pub fn open_backup(tab: BrowserTab, backup: Str) {
 
 pub fn compare(tab: BrowserTab, after: Str = "1.1") {
   for target in ["Compare", "1.0 in Before", "{after} in After"] { tab.click(target) }
+}
+
+// Presses one of the report's Download buttons, and returns the file's text.
+pub fn downloaded(tab: BrowserTab, kind: Str) -> Text {
+  for button in ["Report", "Download {kind}"] { tab.click(button) }
+  tab.downloads().last()?.text() else panic("it was downloaded")
 }
 
 // Searches for a review, and opens the first one that's found.

@@ -1,7 +1,7 @@
 import test_tabs { BrowserTab, css, open_tab, role, wait }
 import ../steps {
-  add_batch, arts, compare, crashes, mark, open_backup, read_cards, read_small, save_backup,
-  start_with,
+  add_batch, ads, arts, compare, crashes, downloaded, mark, open_backup, read_cards, read_small,
+  save_backup, start_with,
 }
 
 with test_tabs
@@ -151,6 +151,30 @@ test "a row shows no more than two quotes from each side" {
   read_cards(tab, 6)
   compare(tab)
   expect quoted(tab, "Crashes") == [["1.0", "1.0"], ["1.1", "1.1"]]
+}
+
+test "the smallest comparison says what each side lacks, and names its exports" {
+  set_time_limit(120s)
+  tab = start_with(ads(2) + "5,1.1,Lovely art")
+  mark(tab, "ads", "endless", "Complaint")
+  tab.click("Next")
+  compare(tab)
+  expect tab.has_text(css(".changes.praise"), "None on either side so far.")
+  tab.click(role(:button, "Ads"))
+  expect tab.texts(css(".quotes-after p")) == ["Nothing has been read on this side."]
+
+  for button in ["Close", role(:tab, "Read"), "Nothing to mark", "Compare"] { tab.click(button) }
+  expect tab.texts(css(".lineups [role=status]")) == ["1 card is waiting. Keep reading"]
+  expect tab.texts(css(".changes.complaint tbody tr"))
+    == ["Ads 100% 50–100% 0% exact −100 −100 to −50 Less common"]
+  tab.click(role(:button, "Ads"))
+  expect tab.texts(css(".quotes-after p")) == ["None of this side's finished cards has it."]
+
+  tab.click("Close")
+  for kind in ["Markdown", "CSV", "comparison CSV"] { _ = downloaded(tab, kind) }
+  _ = save_backup(tab)
+  expect tab.downloads().map(file => file.name)
+    == ["review-report.md", "review-quotes.csv", "review-comparison.csv", "review-study.json"]
 }
 
 test "half a point is rounded away from zero, and a search changes no row or quote" {

@@ -16,6 +16,39 @@ test "a paste is summed up before it's dealt, with the lines that are left out" 
   expect tab.texts(css("h1")) == ["3 reviews in 2 groups"]
 }
 
+fn left_out(tab: BrowserTab, pasted: Str) -> List<Text> {
+  tab.type("Reviews", pasted)
+  tab.texts(css(".left-out li"))
+}
+
+test "the first four lines that can't be read are listed with why, and the rest are counted" {
+  tab = open_tab("/")
+  listed = [2, 3, 4, 5].map(line => "Line {line} doesn't have a rating from 1 to 5")
+  expect left_out(tab, "5,1.0,Lovely art\n" + "9,1.0,Wow\n".repeat(6))
+    == listed + ["2 more lines that can't be read"]
+  expect left_out(tab, "5,1.0,Lovely art\n" + "9,1.0,Wow\n".repeat(5))
+    == listed + ["1 more line that can't be read"]
+  expect left_out(tab, "4,It crashes")
+    == ["Line 1 doesn't have a version between its rating and its text"]
+  expect left_out(tab, "Review,Stars\nFun,5,really")
+    == ["Line 2 has more cells than there are headings"]
+}
+
+test "the form warns just when there are more groups than reviews in the sample" {
+  tab = open_tab("/")
+  tab.type("Sample", "60 reviews")
+  sixty = List.filled_by(60, version => "3,1.{version},Fine\n").join("")
+  tab.paste("Reviews", sixty)
+  expect tab.texts(css(".summary")) == ["60 reviews in 60 groups"] and warnings(tab) == []
+  tab.type("Reviews", "{sixty}3,1.60,Fine")
+  expect warnings(tab) == [
+    "There are more groups than reviews in the sample, so the smallest groups will stay unknown until you deal more.",
+  ]
+
+  tab.type("Group by", "Stars only")
+  expect tab.texts(css(".summary")) == ["61 reviews in 1 group"] and warnings(tab) == []
+}
+
 test "a UTF-16 export is opened, and a picture is turned down" {
   tab = open_tab("/")
   tab.add_file("cat.png", "image/png", [0x89, 0x50, 0xff])
@@ -154,6 +187,21 @@ test "a paste that includes earlier reviews adds just the rest" {
   for target in [includes_earlier(), "Shuffle and deal", "Groups"] { tab.click(target) }
   expect tab.texts(css("h1")) == ["100 reviews in 4 groups"]
   expect tab.texts(css("tbody tr > :nth-child(2)")) == ["10", "40", "10", "40"]
+}
+
+test "one earlier review cancels one of two matches, and the other gets a group of its own" {
+  tab = start_with("5,1.0,Lovely art")
+  paste_batch(tab, "5,1.0,Lovely art\n".repeat(2))
+  expect question(tab) == [
+    "1 review matches an earlier one. Which kind of paste is this?",
+    "It includes reviews that I've pasted before (adds 1 review)",
+    "It has only new reviews (adds 2 reviews)",
+  ]
+
+  for target in [includes_earlier(), "Shuffle and deal"] { tab.click(target) }
+  expect tab.is_visible("Added batch 2. Its cards follow any that were waiting.")
+  tab.click("Groups")
+  expect tab.texts(css("tbody tr > :first-child")) == ["5★ on 1.0", "5★ on 1.0 (batch 2)"]
 }
 
 test "the same text again is either nothing new or a whole batch, as the reader says" {

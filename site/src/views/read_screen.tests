@@ -1,5 +1,5 @@
 import test_tabs { BrowserTab, css, open_tab, role, wait }
-import ../steps { add_batch, launch, mark, open_backup, open_result, start_with, word }
+import ../steps { add_batch, ads, launch, mark, open_backup, open_result, start_with, word }
 
 with test_tabs
 
@@ -27,6 +27,30 @@ test "a half-made mark holds the card, and outlasts a look at another screen" {
   expect tab.texts(css(".word.ink-draft_feature")) == ["art"] and tab.is_disabled("Nothing to mark")
   tab.click("Clear")
   expect tab.is_enabled("Nothing to mark")
+}
+
+test "the hint follows a mark that begins with its judgment, and a card that's counted" {
+  tab = start_with(ads(2))
+  for target in ["Judgment pen", word("endless")] { tab.click(target) }
+  expect tab.is_visible("Now highlight the feature, or press Clear.")
+  tab.click(word("ads"))
+  expect tab.is_visible("Finish this mark with Praise or Complaint, or press Clear.")
+  for button in ["Complaint", "Next", "Back"] { tab.click(button) }
+  expect tab.texts(css("footer [role=status]"))
+    == ["This one is counted, so changes count at once. Return to my place"]
+}
+
+test "the top complaints are the first five once a card is finished, with ties by name" {
+  set_time_limit(120s)
+  tab = start_with(ads(1))
+  for topic in ["F", "E", "D", "C", "B", "A"] {
+    mark(tab, "ads", "endless", "Complaint", topic: topic)
+  }
+
+  mark(tab, "ads", "endless", "Praise", topic: "Good")
+  expect tab.is_visible("They'll appear here as you finish reviews.")
+  tab.click("Next")
+  expect tab.texts(css("aside .bars li")) == ["A", "B", "C", "D", "E"].map(it => "{it} 100% exact")
 }
 
 test "going back over finished cards counts nothing twice" {
@@ -83,8 +107,6 @@ test "no key finishes a review from another screen, or from inside a menu" {
 }
 
 const same_way = "Mark it the same way"
-
-fn ads(count: Size) -> Text { "1,1.0,The ads are endless\n".repeat(count) }
 
 // Marks the first card by hand, and finishes it.
 fn after_one_ad(count: Size) -> BrowserTab {

@@ -1,7 +1,8 @@
 import csv
 import test_tabs { BrowserTab, css }
 import ../steps {
-  add_batch, arts, compare, crashes, launch, mark, open_result, read_small, read_two, start_with,
+  add_batch, ads, arts, compare, crashes, downloaded, launch, mark, open_result, read_small,
+  read_two, start_with,
 }
 
 with test_tabs
@@ -71,6 +72,19 @@ test "the preview follows the choice of quotes" {
     == ["The art is lovely, but it crashes all the time. …", "Lovely art and great music."]
 }
 
+test "with nothing read, the report has only its method and its unknown groups" {
+  tab = start_with(ads(3) + "5,1.0,Lovely art")
+  expect downloaded(tab, "CSV").replace("\"", "").lines()
+    == ["Verdict,Topic,Share,95% range,Reviews in unknown groups,Source,Stars,Version,Quote"]
+  expect tab.is_visible("Estimates and quotes will appear here once you've marked some reviews.")
+
+  text = downloaded(tab, "Markdown")
+  expect not text.contains("##")
+  expect text.ends_with(
+    "\nNothing has been read in 2 groups with 4 reviews (100% of all). These are unknown: 1★ on 1.0, 5★ on 1.0. The shares add nothing for them, and the ranges allow for anything in them.\n"
+  )
+}
+
 const small_section = """
 
   ## Before and after
@@ -87,11 +101,6 @@ const small_section = """
   | Praise | Art | 60% (exact) | 90% (exact) | +30 | exact | More common |
 
   """
-
-fn downloaded(tab: BrowserTab, kind: Str) -> Text {
-  for button in ["Report", "Download {kind}"] { tab.click(button) }
-  tab.downloads().last()?.text() else panic("it was downloaded")
-}
 
 test "a comparison adds a section and a CSV, and leaves the rest of the exports as they were" {
   set_time_limit(240s)
