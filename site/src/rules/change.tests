@@ -1,6 +1,5 @@
 import random
-
-fn tally(size: Size, read: Size, hits: Size) -> Tally { Tally { size, read, hits } }
+import ./tallies { Launch, awkward_launches, draw_sample, tally, true_share, ways }
 
 fn change_of(before: [Tally], after: [Tally]) -> Change {
   change_between(before, after) else panic("something was read on both sides")
@@ -63,13 +62,6 @@ fn holds(it: Change, had: (Int, Int), have: (Int, Int)) -> Bool {
   low * had.1 * have.1 <= 100 * (have.0 * had.1 - had.0 * have.1) <= high * had.1 * have.1
 }
 
-// Returns the number of ways to pick `count` things out of `all`.
-fn ways(all: Int, count: Int) -> F64 {
-  var product = 1.0
-  for taken in 0..count { product = product * F64(all - taken) / F64(taken + 1) }
-  product
-}
-
 // Returns up to 21 true counts for a group, each with the chance of each number of hits.
 fn truths(size: Size, read: Size) -> List<(Int, List<F64>)> {
   steps = min(size, 20)
@@ -124,46 +116,20 @@ test "with one group a side, the range holds the truth for at least 95% of the s
   }
 }
 
-// In `truth`, a group's `hits` is the true number in all of it.
-fn sample_of(edit rng: random.Rng, truth: [(Size, Size, Size)]) -> List<Tally> {
-  var tallies = List<Tally>()
-  for (size, read, hits) in truth {
-    var seen = 0
-    for taken in 0..read {
-      if rng.below(size - taken) < hits - seen { seen += 1 }
-    }
-
-    tallies.push(tally(size, read, seen))
-  }
-
-  tallies
-}
-
-fn true_share(truth: [(Size, Size, Size)]) -> (Int, Int) {
-  (truth.sum(group => group.2), truth.sum(group => group.0))
-}
-
-const awkward: List<List<(Size, Size, Size)>> = [
-  // A common complaint, a rare one, and one from groups that have a single review read.
-  [(900, 12, 500), (600, 8, 200), (3000, 40, 90)],
-  [(900, 12, 30), (600, 8, 10), (3000, 40, 5)],
-  [(500, 1, 250), (400, 1, 100), (300, 1, 200), (900, 1, 90)],
-  // It lies in a thinly read group, in a heavily read one, and in nearly finished ones.
-  [(500, 3, 200), (4000, 100, 20)],
-  [(200, 60, 120), (4000, 10, 200)],
-  [(30, 27, 12), (20, 18, 3)],
-  // It's spread evenly, all the doubt is in one card, and a group is unknown.
+const more_awkward_launches: List<Launch> = [
+  // The theme is spread evenly, all the doubt is in one card, and a group is unknown.
   [(400, 4, 200), (400, 4, 200), (400, 4, 200)],
   [(200, 200, 20), (100, 1, 30)],
   [(600, 20, 200), (30, 0, 30)],
 ]
 
 test "between any two awkward launches, the range holds the truth in at least 95% of samples" {
+  awkward = awkward_launches + more_awkward_launches
   (before, after) = (awkward[each(0..awkward.size)], awkward[each(0..awkward.size)])
   var rng = random.new(1), covered = 0
   for _ in 0..1000 {
-    was = sample_of(edit rng, before)
-    it = change_of(was, sample_of(edit rng, after))
+    was = draw_sample(edit rng, before)
+    it = change_of(was, draw_sample(edit rng, after))
     if holds(it, true_share(before), true_share(after)) { covered += 1 }
   }
 

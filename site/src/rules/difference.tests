@@ -1,4 +1,4 @@
-fn tally(size: Size, read: Size, hits: Size) -> Tally { Tally { size, read, hits } }
+import ./tallies { tally }
 
 test "each side is a share of its own reviews, to which an unknown group adds nothing" {
   (before, after) = ([tally(4, 4, 4), tally(6, 2, 0)], [tally(10, 10, 1), tally(10, 0, 0)])

@@ -1,6 +1,5 @@
 import random
-
-fn tally(size: Size, read: Size, hits: Size) -> Tally { Tally { size, read, hits } }
+import ./tallies { Launch, awkward_launches, draw_sample, tally, true_share, ways }
 
 fn estimate_of(tallies: [Tally]) -> Estimate { estimate(tallies) else panic("something was read") }
 
@@ -44,23 +43,12 @@ test "one huge group gives the published intervals" {
   }
 }
 
-// Here `hits` is the true number in the whole group. Returns how many of 1,000 samples give a range
-// that holds the truth.
-fn times_covered(truth: [(Size, Size, Size)]) -> Int {
-  total = truth.sum(((_, _, hits)) => hits) * per_review
+// Returns how many of 1,000 samples give a range that holds the truth.
+fn times_covered(launch: Launch) -> Int {
+  total = true_share(launch).0 * per_review
   var rng = random.new(1), covered = 0
   for _ in 0..1000 {
-    var tallies = List<Tally>()
-    for (size, read, hits) in truth {
-      var drawn = 0
-      for taken in 0..read {
-        if rng.below(size - taken) < hits - drawn { drawn += 1 }
-      }
-
-      tallies.push(tally(size, read, drawn))
-    }
-
-    found = estimate_of(tallies)
+    found = estimate_of(draw_sample(edit rng, launch))
     if found.low <= total <= found.high { covered += 1 }
   }
 
@@ -68,20 +56,12 @@ fn times_covered(truth: [(Size, Size, Size)]) -> Int {
 }
 
 test "the range holds the truth in at least 95% of samples, even for awkward launches" {
-  // A common complaint, a rare one, and one from groups that have a single review read.
-  expect times_covered([(900, 12, 500), (600, 8, 200), (3000, 40, 90)]) >= 950
-  expect times_covered([(900, 12, 30), (600, 8, 10), (3000, 40, 5)]) >= 950
-  expect times_covered([(500, 1, 250), (400, 1, 100), (300, 1, 200), (900, 1, 90)]) >= 950
-
-  // The complaint lies in a thinly read group, in a heavily read one, and in nearly finished ones.
-  expect times_covered([(500, 3, 200), (4000, 100, 20)]) >= 950
-  expect times_covered([(200, 60, 120), (4000, 10, 200)]) >= 950
-  expect times_covered([(30, 27, 12), (20, 18, 3)]) >= 950
+  expect times_covered(awkward_launches[each(0..awkward_launches.size)]) >= 950
 }
 
 test "a well-read launch doesn't hide the doubt about a patch that's barely been read" {
-  launch: List<(Size, Size, Size)> = List.filled(5, (800, 40, 4))
-  patch: List<(Size, Size, Size)> = List.filled(10, (100, 1, 22))
+  launch: Launch = List.filled(5, (800, 40, 4))
+  patch: Launch = List.filled(10, (100, 1, 22))
   expect times_covered(launch + patch) >= 950
 }
 
@@ -90,13 +70,6 @@ test "the range allows for the last unread review, whatever the others said" {
   expect (unseen.low, unseen.high) == (0, 1000)
   seen = estimate_of([tally(40, 39, 7)])
   expect (seen.low, seen.high) == (7000, 8000)
-}
-
-// Returns the number of ways to pick `count` things out of `all`.
-fn ways(all: Int, count: Int) -> Int {
-  var product = 1
-  for taken in 0..count { product = product * (all - taken) / (taken + 1) }
-  product
 }
 
 // This counts every possible sample, so it leaves nothing to luck.
@@ -108,7 +81,7 @@ test "in any group of up to 40, the range holds the truth for at least 95% of th
         covered = ranges
           .filter(it => it.low <= truth * per_review <= it.high)
           .sum(it => ways(truth, it.hits) * ways(size - truth, read - it.hits))
-        expect 100 * covered >= 95 * ways(size, read)
+        expect 100.0 * covered >= 95.0 * ways(size, read)
       }
     }
   }

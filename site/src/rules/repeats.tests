@@ -106,7 +106,7 @@ fn spelled_out(marks: [Mark]) -> List<Text> {
   marks.map(it => "{it.theme.topic} {it.feature.start}").sorted()
 }
 
-// This is the offer as the ticket words it: each way that the text was marked, if there's just one.
+// This lists each way that the card's text has been marked. There's an offer if there's just one.
 fn plain_offer(study: Study, wordings: [Wording], card: Size) -> List<Text> {
   var ways = List<List<Text>>()
   for other in 0..study.sample.read_count {
