@@ -1,5 +1,7 @@
 import test_tabs { BrowserTab, css, open_tab, role, wait }
-import ../steps { includes_earlier, mark, only_new, paste_batch, start_over, start_with }
+import ../steps {
+  includes_earlier, launch, mark, only_new, paste_batch, read_two, start_over, start_with,
+}
 
 with test_tabs
 
@@ -213,6 +215,40 @@ test "the same text again is either nothing new or a whole batch, as the reader 
     and tab.is_disabled("Shuffle and deal")
   tab.click(only_new())
   expect tab.texts(css(".summary")) == ["50 reviews in 2 groups"]
+}
+
+test "a later export adds only its new reviews, which are unknown until they're read" {
+  set_time_limit(120s)
+  tab = start_with(launch())
+  read_two(tab)
+  paste_batch(tab, launch() + "5,1.0,Lovely art and great music.\n".repeat(100))
+  tab.click(only_new())
+  expect tab.texts(css(".summary")) == ["200 reviews in 3 groups"]
+  tab.click(includes_earlier())
+  expect tab.texts(css(".summary")) == ["100 reviews in 1 group"]
+  tab.click("Shuffle and deal")
+
+  tab.click("Estimates")
+  expect tab.is_visible("Nothing has been read in 2 groups with 110 reviews (55% of all).")
+  expect tab.texts(css("tbody .share")) == ["15% + ?", "45% + ?"]
+}
+
+test "the same reviews again add nothing, if the reader says that they were pasted before" {
+  tab = start_with(launch())
+  paste_batch(tab, launch())
+  tab.click(includes_earlier())
+  expect tab.is_visible("No reviews to deal") and tab.is_disabled("Shuffle and deal")
+}
+
+test "a review of several lines is a match, whether it came from a file or was pasted" {
+  set_time_limit(120s)
+  sheet = "stars,version,text\r\n1,1.0,\"Crashes.\r\nAlways.\"\r\n"
+  tab = open_tab("/")
+  open_file(tab, sheet)
+  tab.click("Shuffle and deal")
+  paste_batch(tab, sheet)
+  tab.click(includes_earlier())
+  expect tab.texts(css(".summary")) == ["No reviews to deal"]
 }
 
 test "a changed paste is asked about afresh, and not at all if nothing matches" {
