@@ -1,6 +1,7 @@
 // Reads reviews from a spreadsheet's cells, a store's CSV export, or lines typed by hand.
 import csv
-import ./groups { Group, Review, Stars }
+import ./groups { Review, Stars }
+import ./rows { Row, rows_of, separator_of, unquoted_cells, with_plain_breaks }
 
 pub table Problem | text: Str {
   bad_stars       | "doesn't have a rating from 1 to 5"
@@ -19,9 +20,6 @@ pub data Paste {
   has_version_column: Bool = true,
   needs_headings: Bool = false,
 }
-
-// `line` is the number of the first of its `lines`. A quoted cell may run over several.
-data Row { line: Int, lines: List<Text>, cells: List<Text> }
 
 data Columns { count: Size, stars: Size, version: Size?, title: Size?, text: Size, are_named: Bool }
 
@@ -103,71 +101,6 @@ fn swallowed_by(row: Row, columns: Columns, separator: csv.Separator) -> List<Ba
   alike[min(1, alike.size)..]
 }
 
-// A text box does this to whatever is put in it, so a file has to be read in the same way.
-fn with_plain_breaks(text: Str) -> Text { text.replace("\r\n", "\n").replace("\r", "\n") }
-
-// The first cell is a rating or a heading, so the first separator can't be part of a review.
-fn separator_of(pasted: Str) -> csv.Separator {
-  for byte in pasted.bytes {
-    match byte {
-      '\t' => return '\t'
-      ',' => return ','
-      ';' => return ';'
-      '|' => return '|'
-      else => {}
-    }
-  }
-
-  ','
-}
-
-// Returns the rows that aren't blank. People's own quotation marks aren't valid CSV, so each row is
-// read by itself, and a line that doesn't begin a sound one is taken as it stands.
-fn rows_of(pasted: Str, separator: csv.Separator) -> List<Row> {
-  lines = pasted.lines()
-  var rows = List<Row>(), start: Size = 0
-  while start < lines.size {
-    var own = lines[start..start + lines_in_row(lines[start..], separator)].map(line => "{line}")
-    cells = csv_cells(own.join("\n"), separator) catch _ {
-      own.truncate(1)
-      unquoted_cells(own[0], separator)
-    }
-
-    if cells.any(cell => not cell.is_blank()) {
-      rows.push(Row { line: start + 1, lines: own, cells })
-    }
-
-    start += own.size
-  }
-
-  rows
-}
-
-// A row goes on for as long as a line ends inside quotation marks.
-fn lines_in_row(lines: [Str], separator: csv.Separator) -> Size {
-  if not ends_in_quotes(lines[0], separator) { return 1 }
-  for at in 1..lines.size {
-    if not ends_in_quotes("\"{lines[at]}", separator) { return at + 1 }
-  }
-
-  1
-}
-
-fn ends_in_quotes(line: Str, separator: csv.Separator) -> Bool {
-  if not line.has('"') { return false }
-  _ = csv_cells(line, separator) catch error { return error.kind == :unclosed_quote }
-  false
-}
-
-fn csv_cells(row: Str, separator: csv.Separator) -> List<Text> fails csv.ParseError {
-  repaired = csv.repair(row, separator, csv.Leniency { quotes: :allow_stray })
-  csv.rows(repaired, separator).first() else []
-}
-
-fn unquoted_cells(line: Str, separator: csv.Separator) -> List<Text> {
-  line.split(separator).list().map(cell => "{cell}")
-}
-
 fn as_headings(cells: [Text]) -> List<Text> {
   cells.map(cell => cell.trim().lower_ascii().replace("_", " "))
 }
@@ -232,66 +165,4 @@ fn stars_in(cell: Str) -> Stars? {
   }
 
   none
-}
-
-// Returns the reviews as they'd be read now. An older study may still have a file's line breaks.
-pub fn pasted_before(groups: [Group]) -> List<Review> {
-  groups.flat_map(group => group.deck).map(it => Review { ..it, text: with_plain_breaks(it.text) })
-}
-
-// The text can't say whether a match is the same review or another player's, so the reader does.
-pub table PasteKind | text: Str {
-  includes_earlier  | "It includes reviews that I've pasted before"
-  only_new          | "It has only new reviews"
-}
-
-// Returns the reviews that a paste adds, or none until the reader has said which kind it is.
-pub fn reviews_to_add(reviews: [Review], earlier: [Review], kind: PasteKind?) -> List<Review>? {
-  claim (result is none) == (kind is none and any it in reviews { earlier.has(it) })
-  claim if result is some(added) and kind == :includes_earlier {
-    every it: Review {
-      added.count_of(it) == max(0, reviews.count_of(it) - earlier.count_of(it))
-    }
-  }
-
-  // No player's review is lost without the reader's word.
-  claim if result is some(added) and kind != :includes_earlier { added == reviews }
-
-  if kind == :includes_earlier { return without_repeats(reviews, earlier) }
-  if kind is none {
-    known = Set.of(earlier)
-    if reviews.any(it => known.has(it)) { return none }
-  }
-
-  reviews
-}
-
-// Returns the reviews that aren't among `earlier`. Each earlier one cancels just one that's the
-// same, since many players really do write only "Great game".
-pub fn without_repeats(reviews: [Review], earlier: [Review]) -> List<Review> {
-  claim every it: Review {
-    result.count_of(it) == max(0, reviews.count_of(it) - earlier.count_of(it))
-  }
-
-  var unmatched = Map<Review, Int>(), fresh = List<Review>()
-  for at, review in earlier {
-    invariant every it: Review { (unmatched.get(it) else 0) == earlier[..at].count_of(it) }
-
-    unmatched.get_or_insert(review, 0) += 1
-  }
-
-  for at, review in reviews {
-    invariant every it: Review {
-      surplus = reviews[..at].count_of(it) - earlier.count_of(it)
-      fresh.count_of(it) == max(0, surplus) and (unmatched.get(it) else 0) == max(0, -surplus)
-    }
-
-    if edit unmatched.get(review) is some(count) and count > 0 {
-      count -= 1
-    } else {
-      fresh.push(review)
-    }
-  }
-
-  fresh
 }

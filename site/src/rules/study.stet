@@ -1,7 +1,7 @@
 // A study is all that the page knows about one launch.
 import ./groups { Group, Grouping, Review, shuffled_groups }
 import ./marks { Mark, Theme, is_same_topic }
-import ./repeats { offer_for }
+import ./offers { offer_for }
 import ./sample { Place, Sample, count_from }
 import ./sides { Side, side_of }
 

@@ -4,7 +4,8 @@ import ./estimate { Tally }
 
 pub fn tally(size: Size, read: Size, hits: Size) -> Tally { Tally { size, read, hits } }
 
-// Returns the number of ways to pick `count` things out of `all`. It's exact if `all` is 40 or less.
+// Returns the number of ways to pick `count` things out of `all`. It's exact if `all` is 40 or
+// less.
 pub fn ways(all: Int, count: Int) -> F64 {
   var product = 1.0
   for taken in 0..count { product = product * F64(all - taken) / F64(taken + 1) }

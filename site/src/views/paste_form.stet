@@ -4,9 +4,8 @@ import icons { Icon }
 import uploads
 import ../rules/figures
 import ../rules/groups { label_of }
-import ../rules/paste {
-  Paste, PasteKind, pasted_before, read_paste, reviews_to_add, without_repeats,
-}
+import ../rules/overlap { PasteKind, pasted_before, reviews_to_add, without_repeats }
+import ../rules/paste { Paste, read_paste }
 import ../store
 
 const sample_sizes: List<Size> = [30, 60, 100, 200]

@@ -6,7 +6,7 @@ import ../drafts
 import ../keys
 import ../rules/coverage { unknown_groups }
 import ../rules/figures
-import ../rules/repeats { offer_for }
+import ../rules/offers { offer_for }
 import ../screens
 import ../store
 import ./marker { Marker, next_step, run_shortcut }

@@ -6,9 +6,9 @@ import widgets/dialog
 import ../drafts
 import ../keys
 import ../rules/groups { Group, Stars }
-import ../rules/matches { split_at_matches }
 import ../rules/names { in_order, version_name }
 import ../rules/sample { Place }
+import ../rules/search_matches { split_at_matches }
 import ../store
 import ./marker { Marker, next_step, run_shortcut }
 import ./tags { Rating, ThemeTag }
