@@ -21,16 +21,13 @@ pub data Paste {
   needs_headings: Bool = false,
 }
 
-data Columns { count: Size, stars: Size, version: Size?, title: Size?, text: Size, are_named: Bool }
+// These are the positions of the columns that a row of headings names, out of `count`.
+data Columns { count: Size, stars: Size, version: Size?, title: Size?, text: Size }
 
-const usual_columns = Columns {
-  count: 3,
-  stars: 0,
-  version: 1,
-  title: none,
-  text: 2,
-  are_named: false,
-}
+type Layout = with_headings(Columns) | without_headings
+
+// Without headings, a row is stars, version and text.
+const usual_cells = 3
 
 // The best name comes first, since Google Play has both a version's name and its code.
 const stars_names = ["stars", "star rating", "rating", "score"]
@@ -49,15 +46,22 @@ pub fn read_paste(given: Str) -> Paste {
   pasted = with_plain_breaks(given)
   separator = separator_of(pasted)
   rows = rows_of(pasted, separator)
-  columns = named_columns(rows.first()?.cells else []) else usual_columns
-  if not columns.are_named and has_more_columns(rows, separator) {
-    return Paste { needs_headings: true }
+  if named_columns(rows.first()?.cells else []) is some(columns) {
+    return Paste {
+      ..read_rows(rows[1..], :with_headings(columns), separator),
+      has_version_column: columns.version is not none,
+    }
   }
 
-  var paste = Paste { has_version_column: columns.version is not none }
-  for row in rows[if columns.are_named { 1 } else { 0 }..] {
-    paste.add(row, columns, separator)
-    paste.bad_lines += swallowed_by(row, columns, separator)
+  if has_more_columns(rows, separator) { return Paste { needs_headings: true } }
+  read_rows(rows, :without_headings, separator)
+}
+
+fn read_rows(rows: [Row], layout: Layout, separator: csv.Separator) -> Paste {
+  var paste = Paste {}
+  for row in rows {
+    paste.add(row, layout, separator)
+    paste.bad_lines += swallowed_by(row, layout, separator)
   }
 
   paste
@@ -66,19 +70,18 @@ pub fn read_paste(given: Str) -> Paste {
 // Whether the rows are a sheet's, with more than the usual columns. A player types commas but not
 // tabs, so with any other separator only a row of headings can show that.
 fn has_more_columns(rows: [Row], separator: csv.Separator) -> Bool {
-  usual = usual_columns.count
-  if separator == '\t' and rows.any(row => has_text_from(row.cells, usual)) { return true }
+  if separator == '\t' and rows.any(row => has_text_from(row.cells, usual_cells)) { return true }
 
   first = rows.first() else return false
-  first.cells.size > usual and column_named(stars_names, as_headings(first.cells)) is not none
+  first.cells.size > usual_cells and column_named(stars_names, as_headings(first.cells)) is not none
 }
 
 fn has_text_from(cells: [Text], column: Size) -> Bool {
   column < cells.size and cells[column..].any(cell => not cell.is_blank())
 }
 
-fn Paste.add(edit self, row: Row, columns: Columns, separator: csv.Separator) {
-  review = review_in(row.cells, columns, separator) catch problem {
+fn Paste.add(edit self, row: Row, layout: Layout, separator: csv.Separator) {
+  review = review_in(row.cells, layout, separator) catch problem {
     @bad_lines.push(BadLine { number: row.line, problem })
     return
   }
@@ -88,12 +91,12 @@ fn Paste.add(edit self, row: Row, columns: Columns, separator: csv.Separator) {
 
 // Two stray quotation marks make sound CSV of all that's between them. Only the reader can tell
 // that from one long review, so she's told of each further line that looks like a review itself.
-fn swallowed_by(row: Row, columns: Columns, separator: csv.Separator) -> List<BadLine> {
+fn swallowed_by(row: Row, layout: Layout, separator: csv.Separator) -> List<BadLine> {
   if row.lines.size == 1 { return [] }
 
   var alike = List<BadLine>()
   for at, line in row.lines {
-    review = review_in(unquoted_cells(line, separator), columns, separator) catch _ { continue }
+    review = review_in(unquoted_cells(line, separator), layout, separator) catch _ { continue }
     if review.text.is_empty() { continue }
     alike.push(BadLine { number: row.line + at, problem: :inside_quotes })
   }
@@ -113,7 +116,6 @@ fn named_columns(cells: [Text]) -> Columns? {
     version: column_named(version_names, headings),
     title: column_named(title_names, headings),
     text: try column_named(text_names, headings),
-    are_named: true,
   }
 }
 
@@ -121,30 +123,42 @@ fn column_named(names: [Str], headings: [Text]) -> Size? {
   names.filter_map(name => headings.find_where(heading => heading == name)).first()
 }
 
-fn review_in(cells: [Text], columns: Columns, separator: csv.Separator) -> Review fails Problem {
+fn review_in(cells: [Text], layout: Layout, separator: csv.Separator) -> Review fails Problem {
+  match layout {
+    :with_headings(columns) => review_with_headings(cells, columns, separator)
+    :without_headings => review_without_headings(cells, separator)
+  }
+}
+
+fn review_with_headings(cells: [Text], columns: Columns, separator: csv.Separator) -> Review {
   rating = cell_at(cells, columns.stars)
-  version = cell_at(cells, columns.version)
+  stars = stars_in(rating.strip_suffix(".0") else rating) else fail Problem.bad_stars
+  if cells.size > columns.count and columns.text != columns.count - 1 { fail Problem.extra_cells }
 
-  // Without headings, "1.0" is more likely to be a version in the wrong column than one star.
-  stars = stars_in(if columns.are_named { rating.strip_suffix(".0") else rating } else { rating })
-    else fail Problem.bad_stars
-  if not columns.are_named and (cells.size < 3 or not could_be_version(version)) {
-    fail Problem.bad_version
-  }
-
-  // A review in the last column may have separators of its own, but they alone don't make one.
-  body: Text = if cells.size <= columns.count {
-    cell_at(cells, columns.text)
-  } else if columns.text != columns.count - 1 {
-    fail Problem.extra_cells
-  } else if has_text_from(cells, columns.text) {
-    cells[columns.text..].join("{Char(separator)}").trim()
-  } else {
-    ""
-  }
-
+  body = text_at(cells, columns.text, columns.count, separator)
   parts: List<Text> = [cell_at(cells, columns.title), body]
-  Review { stars, version, text: parts.filter(part => not part.is_empty()).join("\n") }
+  Review {
+    stars,
+    version: cell_at(cells, columns.version),
+    text: parts.filter(part => not part.is_empty()).join("\n"),
+  }
+}
+
+// Nothing says that the cells are in the right order, so this is stricter. A first cell of "1.0" is
+// more likely to be a version in the wrong column than one star.
+fn review_without_headings(cells: [Text], separator: csv.Separator) -> Review {
+  stars = stars_in(cell_at(cells, 0)) else fail Problem.bad_stars
+  version = cell_at(cells, 1)
+  if cells.size < usual_cells or not could_be_version(version) { fail Problem.bad_version }
+
+  Review { stars, version, text: text_at(cells, 2, usual_cells, separator) }
+}
+
+// A review in the last column may have separators of its own, which give its row more cells than
+// were expected. But they alone don't make a review.
+fn text_at(cells: [Text], column: Size, expected_cells: Size, separator: csv.Separator) -> Text {
+  if cells.size <= expected_cells { return cell_at(cells, column) }
+  if has_text_from(cells, column) { cells[column..].join("{Char(separator)}").trim() } else { "" }
 }
 
 // A row may leave off its last cells.
