@@ -13,33 +13,49 @@ pub table PasteKind | text: Str {
   only_new          | "It has only new reviews"
 }
 
-// Returns the reviews that a paste adds, or none until the reader has said which kind it is.
-pub fn reviews_to_add(reviews: [Review], earlier: [Review], kind: PasteKind?) -> List<Review>? {
-  claim (result is none) == (kind is none and any it in reviews { earlier.has(it) })
-  claim if result is some(added) and kind == :includes_earlier {
+// `fresh` is what's left of `pasted` once its matches are skipped.
+pub type Overlap { pasted: List<Review>, fresh: List<Review> }
+
+pub fn Overlap.new(reviews: [Review], earlier: [Review]) -> Overlap {
+  Overlap { pasted: reviews, fresh: without_matches(reviews, earlier) }
+}
+
+pub fn Overlap.match_count(self) -> Int { @pasted.size - @fresh.size }
+
+pub fn Overlap.added_by(self, kind: PasteKind) -> [Review] {
+  match kind {
+    :includes_earlier => @fresh
+    :only_new => @pasted
+  }
+}
+
+// Returns the reviews that the paste adds, or none until the reader has said which kind it is.
+pub fn Overlap.reviews_to_add(self, kind: PasteKind?) -> List<Review>? {
+  if kind is none and @match_count() > 0 { return none }
+  @added_by(kind else :only_new)
+}
+
+pub proof fn only_the_reader_skips_a_match(reviews: [Review], earlier: [Review], kind: PasteKind?) {
+  spec to_add = Overlap(reviews, earlier).reviews_to_add(kind)
+  claim (to_add is none) == (kind is none and any it in reviews { earlier.has(it) })
+  claim if to_add is some(added) and kind == :includes_earlier {
     every it: Review {
       added.count_of(it) == max(0, reviews.count_of(it) - earlier.count_of(it))
     }
   }
 
   // No player's review is lost without the reader's word.
-  claim if result is some(added) and kind != :includes_earlier { added == reviews }
-
-  if kind == :includes_earlier { return without_repeats(reviews, earlier) }
-  if kind is none {
-    known = Set.of(earlier)
-    if reviews.any(it => known.has(it)) { return none }
-  }
-
-  reviews
+  claim if to_add is some(added) and kind != :includes_earlier { added == reviews }
 }
 
 // Returns the reviews that aren't among `earlier`. Each earlier one cancels just one that's the
 // same, since many players really do write only "Great game".
-pub fn without_repeats(reviews: [Review], earlier: [Review]) -> List<Review> {
+fn without_matches(reviews: [Review], earlier: [Review]) -> List<Review> {
   claim every it: Review {
     result.count_of(it) == max(0, reviews.count_of(it) - earlier.count_of(it))
   }
+
+  claim (result.size < reviews.size) == any it in reviews { earlier.has(it) }
 
   var unmatched = Map<Review, Int>(), fresh = List<Review>()
   for at, review in earlier {

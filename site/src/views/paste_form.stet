@@ -4,7 +4,7 @@ import icons { Icon }
 import uploads
 import ../rules/figures
 import ../rules/groups { label_of }
-import ../rules/overlap { PasteKind, pasted_before, reviews_to_add, without_repeats }
+import ../rules/overlap { Overlap, PasteKind, pasted_before }
 import ../rules/paste { Paste, read_paste }
 import ../store
 
@@ -29,8 +29,8 @@ pub view PasteForm(children: view(), on.dealt) {
 
   live paste = read_paste(@pasted)
   live earlier = pasted_before(store.study.groups)
-  live matches = @paste.reviews.size - without_repeats(@paste.reviews, @earlier).size
-  live to_add = reviews_to_add(@paste.reviews, @earlier, @kind)
+  live overlap = Overlap(@paste.reviews, @earlier)
+  live to_add = @overlap.reviews_to_add(@kind)
   live reviews = @to_add else []
   live group_count = Set.of(@reviews.map(review => label_of(review, @grouping, 1))).size
 
@@ -103,9 +103,7 @@ pub view PasteForm(children: view(), on.dealt) {
       </p>
     }
     <LeftOut paste={@paste}/>
-    if @matches > 0 {
-      <WhichKind size={@paste.reviews.size} matches={@matches} kind={edit @kind}/>
-    }
+    if @overlap.match_count() > 0 { <WhichKind overlap={@overlap} kind={edit @kind}/> }
     <div class="choices">
       <label>
         "Group by"
@@ -144,14 +142,14 @@ pub view PasteForm(children: view(), on.dealt) {
   </form>
 }
 
-view WhichKind(size: Int, matches: Int, edit kind: PasteKind?) {
+view WhichKind(overlap: Overlap, edit kind: PasteKind?) {
   <fieldset class="which-kind">
     <legend>
-      {matches.with_noun("review matches an earlier one", "reviews match earlier ones")}
+      {overlap.match_count()
+        .with_noun("review matches an earlier one", "reviews match earlier ones")}
       ". Which kind of paste is this?"
     </legend>
     for choice in PasteKind.all {
-      added = if choice == :includes_earlier { size - matches } else { size }
       <label>
         <input
           type="radio"
@@ -160,7 +158,7 @@ view WhichKind(size: Int, matches: Int, edit kind: PasteKind?) {
           checked={@kind == choice}
           on.change={@kind = choice}
         />
-        "{choice.text} (adds {figures.reviews(added)})"
+        "{choice.text} (adds {figures.reviews(overlap.added_by(choice).size)})"
       </label>
     }
   </fieldset>
