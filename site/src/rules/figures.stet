@@ -25,6 +25,11 @@ pub fn share(it: Estimate) -> Text {
   percent(it.likely, it.population * per_review)
 }
 
+// The "+ ?" stands for whatever unknown groups would add.
+pub fn share_with_unknown(it: Estimate) -> Text {
+  "{share(it)}{if it.unknown > 0 { " + ?" } else { "" }}"
+}
+
 // A range is rounded outward, so it never looks tighter than it is.
 pub fn range_in_percent(it: Estimate) -> (Int, Int) {
   require it.population > 0
@@ -48,7 +53,15 @@ fn signed(number: Int) -> Text {
   if number > 0 { "+{number}" } else if number < 0 { "−{-number}" } else { "0" }
 }
 
-// A change is written to the nearest point, with halves away from zero.
+// Halves are rounded away from zero.
+pub fn nearest_point(part: Int, whole: Int) -> Int {
+  require whole > 0
+
+  size = (200 * part.abs() + whole) / (2 * whole)
+  if part < 0 { -size } else { size }
+}
+
+// A change is written to the nearest point, but as "0" only if there's none at all.
 pub fn points(part: Int, whole: Int) -> Text {
   require whole > 0
   claim (result == "0") == (part == 0)
@@ -64,12 +77,12 @@ pub fn points(part: Int, whole: Int) -> Text {
   }
 
   if part == 0 { return "0" }
-  nearest = (200 * part.abs() + whole) / (2 * whole)
+  nearest = nearest_point(part, whole)
   if nearest == 0 {
     return if part > 0 { "+<1" } else { "−<1" }
   }
 
-  signed(if part > 0 { nearest } else { -nearest })
+  signed(nearest)
 }
 
 // The "?" says that unknown groups could move it.

@@ -1,10 +1,11 @@
 // Takes a study through random steps beside a plain model, and reads its exports back.
 import csv
 import json { Json }
-import ./exports
 import ./fixtures { alike, art, crashes, mark, read_from, study_of }
+import ./markdown { markdown }
 import ./marks { Verdict }
 import ./report { report_of }
+import ./spreadsheets { quotes_sheet }
 
 data Saved { decks: Decks, work: Work }
 Saved is Json
@@ -137,7 +138,7 @@ fn plain_estimate(rows: [Row], opinion: Opinion) -> (F64, Int) {
 
 fn expect_exports_to_match(study: Study, rows: [Row], opinion: Opinion) {
   report = report_of(study, rows.size, true)
-  sheet = csv.rows(exports.spreadsheet(report), ',')
+  sheet = csv.rows(quotes_sheet(report), ',')
     .filter(cells => cells[0] == opinion.verdict.label and cells[1] == opinion.topic.name)
 
   sampled = rows.filter(row => row.is_read and row.on_card.has(opinion))
@@ -148,7 +149,7 @@ fn expect_exports_to_match(study: Study, rows: [Row], opinion: Opinion) {
 
   cells = sheet.first() else return
   expect sheet.all(other => other[..5] == cells[..5])
-  (_, section) = exports.markdown(report).cut_text("\n## {opinion.verdict.plural}\n")
+  (_, section) = markdown(report).cut_text("\n## {opinion.verdict.plural}\n")
   (_, below) = (section else "").cut_text("\n### {opinion.topic.name}\n\n")
   summary = copy (below else "\n").lines()[0]
   if sampled.is_empty() {

@@ -2,11 +2,11 @@
 import icons { Icon }
 import widgets/toasts
 import ../rules/comparison { Comparison, caution, no_rows }
-import ../rules/comparison_exports { comparison_sheet }
-import ../rules/exports
+import ../rules/markdown { markdown }
 import ../rules/marks { Verdict }
 import ../rules/report { Report, report_of }
 import ../rules/sides { Side }
+import ../rules/spreadsheets { comparison_sheet, quotes_sheet }
 import ../store
 import ./change_table { ChangeTable }
 import ./quote_list { QuoteList }
@@ -47,13 +47,13 @@ pub view ReportScreen() {
       <small class="muted">
         "The sample's quotes are picked for you, from the groups where each opinion is most numerous. So they're typical, and not just the most striking."
       </small>
-      <button class="primary" on.click={copy_text(exports.markdown(@report))}>
+      <button class="primary" on.click={copy_text(markdown(@report))}>
         <Icon name={icons.clipboard}/>"Copy as Markdown"
       </button>
-      <button on.click={download("review-report.md", "text/markdown", exports.markdown(@report))}>
+      <button on.click={download("review-report.md", "text/markdown", markdown(@report))}>
         <Icon name={icons.file_text}/>"Download Markdown"
       </button>
-      <button on.click={download("review-quotes.csv", "text/csv", exports.spreadsheet(@report))}>
+      <button on.click={download("review-quotes.csv", "text/csv", quotes_sheet(@report))}>
         <Icon name={icons.sheet}/>"Download CSV"
       </button>
       if @report.comparison is some(compared) {
