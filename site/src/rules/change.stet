@@ -1,6 +1,6 @@
 // How far a theme's share moved from one side to the other, and how sure that is.
 import ./difference { difference, difference_is_possible, is_difference }
-import ./estimate { Estimate, Tally, estimate, is_within_the_facts, per_review }
+import ./estimate { Estimate, Tally, estimate, is_within_the_facts, per_review, rounded_outward }
 import ./interval
 
 // The figures are all out of `whole`, which is 100 points. `likely` makes no guess about unknown
@@ -18,12 +18,12 @@ pub data Change {
 
 pub fn Change.has_unknown(self) -> Bool { @unknown_before > 0 or @unknown_after > 0 }
 
-// This is the 95% range, as it's written and drawn. It's rounded outward to whole points.
-pub fn Change.range_in_points(self) -> (Int, Int) {
+// This is the 95% range as it's written and drawn, in whole points.
+pub fn Change.rounded_range(self) -> (Int, Int) {
   claim result.0 * @whole <= 100 * @low < (result.0 + 1) * @whole
   claim result.1 * @whole >= 100 * @high > (result.1 - 1) * @whole
 
-  ((100 * @low).floor_div(@whole), (100 * @high).ceil_div(@whole))
+  rounded_outward(@low, @high, @whole)
 }
 
 // Returns none if either side has nothing read.
@@ -38,26 +38,9 @@ pub fn change_between(before: [Tally], after: [Tally]) -> Change? {
   likely = difference(before, after)
   proof difference_is_possible(likely, before, after)
 
-  // This subtracts the ends of the sides' ranges, as if both samples had the worst of luck.
-  var low = min(likely, lowest_change(was, now)), high = max(likely, -lowest_change(now, was))
-
-  // That's too cautious, except where a side's range stops only because the reviews that were read
-  // allow no more. The truth often lies right at such an end, as when a lone complaint was dealt.
-  // As for an estimate, the floats are only tested, and the limits on them are what's proved.
-  if not starts_at_the_facts(now) and not ends_at_the_facts(was) {
-    margins =
-      ((now.likely - now.low) * was.population, (known_high(was) - was.likely) * now.population)
-    low = likely
-      - interval.joint_margin(margins, before, after).ceil().to_int_clamped(0, likely - low)
-  }
-
-  if not ends_at_the_facts(now) and not starts_at_the_facts(was) {
-    margins =
-      ((known_high(now) - now.likely) * was.population, (was.likely - was.low) * now.population)
-    high =
-      likely + interval.joint_margin(margins, before, after).ceil().to_int_clamped(0, high - likely)
-  }
-
+  // A rise from Before to After is a fall from After to Before.
+  low = lowest_plausible(likely, was, now, before, after)
+  high = -lowest_plausible(-likely, now, was, after, before)
   unknown_before = was.unknown * per_review * now.population
   unknown_after = now.unknown * per_review * was.population
   Change {
@@ -67,8 +50,33 @@ pub fn change_between(before: [Tally], after: [Tally]) -> Change? {
     high: high + unknown_after,
     unknown_before,
     unknown_after,
-    is_exact: was.read == was.population and now.read == now.population,
+    is_exact: was.is_exact() and now.is_exact(),
   }
+}
+
+// Returns the foot of the range for a change of `likely`, leaving out unknown groups.
+fn lowest_plausible(
+  likely: Int,
+  from: Estimate,
+  to: Estimate,
+  from_tallies: [Tally],
+  to_tallies: [Tally],
+) -> Int {
+  proved require is_within_the_facts(from), is_within_the_facts(to)
+  proved require from.population >= 0, to.population >= 0
+
+  // This subtracts the ends of the sides' ranges, as if both samples had the worst of luck.
+  worst = min(likely, lowest_change(from, to))
+
+  // That's too cautious, except where a side's range stops only because the reviews that were read
+  // allow no more. The truth often lies right at such an end, as when a lone complaint was dealt.
+  if starts_at_the_facts(to) or ends_at_the_facts(from) { return worst }
+
+  // As for an estimate, the floats are only tested, and the limits on them are what's proved.
+  margins =
+    ((to.likely - to.low) * from.population, (from.known_high() - from.likely) * to.population)
+  margin = interval.joint_margin(margins, from_tallies, to_tallies)
+  likely - margin.ceil().to_int_clamped(0, likely - worst)
 }
 
 // Returns the foot of one range minus the top of the other, leaving out unknown groups.
@@ -78,10 +86,8 @@ fn lowest_change(from: Estimate, to: Estimate) -> Int {
   spec most = from.population - from.unknown - (from.read - from.hits)
   claim result >= true_change(most, from, to.hits, to)
 
-  to.low * from.population - known_high(from) * to.population
+  to.low * from.population - from.known_high() * to.population
 }
-
-fn known_high(it: Estimate) -> Int { it.high - it.unknown * per_review }
 
 fn starts_at_the_facts(it: Estimate) -> Bool { it.low == it.hits * per_review }
 
@@ -134,7 +140,7 @@ pub fn outcome_of(change: Change?) -> Outcome {
   }
 
   it = change else return :unknown
-  (low, high) = if it.is_exact { (it.likely, it.likely) } else { it.range_in_points() }
+  (low, high) = if it.is_exact { (it.likely, it.likely) } else { it.rounded_range() }
   if low > 0 { return :more_common }
   if high < 0 { return :less_common }
   if it.is_exact { :no_change } else { :cant_tell }

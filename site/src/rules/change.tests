@@ -58,7 +58,7 @@ test "swapping the sides turns a change around" (
 
 // Each of `had` and `have` is how many reviews really have the theme, and out of how many.
 fn holds(it: Change, had: (Int, Int), have: (Int, Int)) -> Bool {
-  (low, high) = it.range_in_points()
+  (low, high) = it.rounded_range()
   low * had.1 * have.1 <= 100 * (have.0 * had.1 - had.0 * have.1) <= high * had.1 * have.1
 }
 

@@ -22,6 +22,28 @@ pub data Estimate {
 
 pub fn Tally.is_unknown(self) -> Bool { @read == 0 }
 
+// The range has no width just when every review has been read.
+pub fn Estimate.is_exact(self) -> Bool { @low == @high }
+
+pub fn Estimate.has_unknown(self) -> Bool { @unknown > 0 }
+
+// This is the top of the range, before the unknown groups are added to it.
+pub fn Estimate.known_high(self) -> Int { @high - @unknown * per_review }
+
+// This is the 95% range as it's written, in whole percent.
+pub fn Estimate.rounded_range(self) -> (Int, Int) {
+  require @population > 0
+  claim result.0 * @population * 1000 <= 100 * @low < (result.0 + 1) * @population * 1000
+  claim result.1 * @population * 1000 >= 100 * @high > (result.1 - 1) * @population * 1000
+
+  rounded_outward(@low, @high, @population * per_review)
+}
+
+// Returns a range in hundredths of `whole`, rounded so that it never looks tighter than it is.
+pub fn rounded_outward(low: Int, high: Int, whole: Int) -> (Int, Int) {
+  ((100 * low).floor_div(whole), (100 * high).ceil_div(whole))
+}
+
 // Returns none if nothing has been read in any of the groups.
 pub fn estimate(tallies: [Tally]) -> Estimate? {
   claim (result is none) == every tally in tallies { tally.read == 0 }

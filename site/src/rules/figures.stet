@@ -27,25 +27,15 @@ pub fn share(it: Estimate) -> Text {
 
 // The "+ ?" stands for whatever unknown groups would add.
 pub fn share_with_unknown(it: Estimate) -> Text {
-  "{share(it)}{if it.unknown > 0 { " + ?" } else { "" }}"
-}
-
-// A range is rounded outward, so it never looks tighter than it is.
-pub fn range_in_percent(it: Estimate) -> (Int, Int) {
-  require it.population > 0
-  claim result.0 * it.population * 1000 <= 100 * it.low < (result.0 + 1) * it.population * 1000
-  claim result.1 * it.population * 1000 >= 100 * it.high > (result.1 - 1) * it.population * 1000
-
-  whole = it.population * per_review
-  ((100 * it.low).floor_div(whole), (100 * it.high).ceil_div(whole))
+  "{share(it)}{if it.has_unknown() { " + ?" } else { "" }}"
 }
 
 pub fn range(it: Estimate) -> Text {
   claim (result == "exact") == (it.low == it.high)
-  claim it.low == it.high or result == "{range_in_percent(it).0}–{range_in_percent(it).1}%"
+  claim it.low == it.high or result == "{it.rounded_range().0}–{it.rounded_range().1}%"
 
-  if it.low == it.high { return "exact" }
-  (low, high) = range_in_percent(it)
+  if it.is_exact() { return "exact" }
+  (low, high) = it.rounded_range()
   "{low}–{high}%"
 }
 
@@ -92,11 +82,10 @@ pub fn change_in_points(it: Change) -> Text {
 
 pub fn change_range(it: Change) -> Text {
   claim (result == "exact") == it.is_exact
-  claim it.is_exact
-    or result == "{signed(it.range_in_points().0)} to {signed(it.range_in_points().1)}"
+  claim it.is_exact or result == "{signed(it.rounded_range().0)} to {signed(it.rounded_range().1)}"
 
   if it.is_exact { return "exact" }
-  (low, high) = it.range_in_points()
+  (low, high) = it.rounded_range()
   "{signed(low)} to {signed(high)}"
 }
 
@@ -107,7 +96,7 @@ pub fn likely_count(it: Estimate) -> Int {
   claim if has_room_for_a_count(it) { is_in_range(result, it) }
 
   var step = 1
-  while it.low != it.high and it.likely >= 100 * step * per_review { step *= 10 }
+  while not it.is_exact() and it.likely >= 100 * step * per_review { step *= 10 }
   rounded = (it.likely + step * per_review / 2) / (step * per_review) * step
   most = min(it.high / per_review, it.population) - it.unknown
   min(max(rounded, it.low / per_review), most)

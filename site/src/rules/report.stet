@@ -114,10 +114,10 @@ pub fn Entry.summary(self) -> Text {
 
   it = @estimate else return "No estimate, since it was only found by searching."
   seen = "Seen in {it.hits} of the {it.read} read."
-  if it.low == it.high {
+  if it.is_exact() {
     return "{figures.share(it)} of all reviews, by an exact count. {seen}"
   }
 
-  unknown: Text = if it.unknown > 0 { ", plus any in unknown groups" } else { "" }
+  unknown: Text = if it.has_unknown() { ", plus any in unknown groups" } else { "" }
   "About {figures.share(it)} of all reviews{unknown} (95% range {figures.range(it)}). {seen}"
 }

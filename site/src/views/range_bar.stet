@@ -6,14 +6,14 @@ import ../rules/figures
 
 // Returns the percentage at which an axis has to end, to fit these ranges.
 pub fn axis_end(estimates: [Estimate]) -> Int {
-  highest = estimates.map(it => figures.range_in_percent(it).1).max() else 0
+  highest = estimates.map(it => it.rounded_range().1).max() else 0
   max(1, highest.ceil_div(10)) * 10
 }
 
 // `truth` is a number of reviews, and is only known for the example.
 pub view RangeBar(estimate: Estimate, axis_end: Int, truth: Int? = none) {
   live scale = 100.0 * 100.0 / F64(estimate.population * per_review) / F64(axis_end)
-  live known_high = estimate.high - estimate.unknown * per_review
+  live known_high = estimate.known_high()
 
   <div
     class="track"
@@ -26,7 +26,7 @@ pub view RangeBar(estimate: Estimate, axis_end: Int, truth: Int? = none) {
       style.left="{F64(estimate.low) * @scale}%"
       style.width="{F64(@known_high - estimate.low) * @scale}%"
     ></div>
-    if estimate.unknown > 0 {
+    if estimate.has_unknown() {
       <div
         class="unknown-part"
         style.left="{F64(@known_high) * @scale}%"
@@ -42,7 +42,7 @@ pub view RangeBar(estimate: Estimate, axis_end: Int, truth: Int? = none) {
 
 // Returns how many points an axis has to reach on each side of zero, to fit these ranges.
 pub fn axis_reach(changes: [Change]) -> Int {
-  furthest = changes.map(it => it.range_in_points()).map(((low, high)) => max(-low, high)).max()
+  furthest = changes.map(it => it.rounded_range()).map(((low, high)) => max(-low, high)).max()
   max(1, (furthest else 0).ceil_div(10)) * 10
 }
 
@@ -50,8 +50,8 @@ pub fn axis_reach(changes: [Change]) -> Int {
 pub view ChangeBar(change: Change, reach: Int) {
   live per_point = 50.0 / F64(reach)
   live scale = 100.0 * @per_point / F64(change.whole)
-  live start = 50.0 + F64(change.range_in_points().0) * @per_point
-  live end = 50.0 + F64(change.range_in_points().1) * @per_point
+  live start = 50.0 + F64(change.rounded_range().0) * @per_point
+  live end = 50.0 + F64(change.rounded_range().1) * @per_point
   live known_start = @start + F64(change.unknown_before) * @scale
   live known_end = @end - F64(change.unknown_after) * @scale
 
@@ -79,7 +79,7 @@ pub view ChangeBar(change: Change, reach: Int) {
 pub view Share(estimate: Estimate) {
   <b class="share">
     {figures.share(estimate)}
-    if estimate.unknown > 0 {
+    if estimate.has_unknown() {
       <small data-tip="Plus an unknown part of {figures.reviews(estimate.unknown)}">" + ?"</small>
     }
   </b>

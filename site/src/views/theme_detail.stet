@@ -56,10 +56,10 @@ view Headline(finding: Finding) {
   live count = figures.reviews(figures.likely_count(@overall))
 
   <p class="headline">
-    <b>"{if @overall.low == @overall.high { "Exactly" } else { "About" }} {@count}"</b>
+    <b>"{if @overall.is_exact() { "Exactly" } else { "About" }} {@count}"</b>
     <span class="muted">
       " out of {@overall.population.with_commas()}"
-      if @overall.unknown > 0 {
+      if @overall.has_unknown() {
         ", plus any among the {@overall.unknown.with_commas()} unknown"
       }
     </span>
