@@ -1,6 +1,5 @@
-// The study that's open. Every change to it goes through here, and is saved in the browser.
+// The study that's open. Every change to it goes through here, and is saved on the shelf.
 import json { Json }
-import storage
 import ./drafts
 import ./example/launch { example_study }
 import ./rules/findings { findings_of }
@@ -9,14 +8,12 @@ import ./rules/marks { Mark }
 import ./rules/sides { Side }
 import ./rules/study { Decks, Source, Study, Work }
 import ./rules/topics { Vocabulary }
-
-type Part = decks(Decks) | work(Work) | example_flag | work_key(Text)
-Part is Json
+import ./shelf { study_shelf }
 
 data Backup { decks: Decks, work: Work }
 Backup is Json { is_saved = true }
 
-live shelf = storage.records<Part>("study", on.outside_change: load())
+live shelf = study_shelf(on.outside_change: load())
 
 // It has no groups until some reviews have been pasted.
 pub var study = Study(:version_and_stars)
@@ -27,14 +24,16 @@ pub var is_loading = true
 
 // This goes up whenever the study is swapped for another, such as one that another tab has saved.
 pub var edition = 0
-pub var was_unreadable = false
+
+// The browser read what's saved, but it doesn't make a sound study.
+pub var is_saved_study_damaged = false
 
 // The browser wouldn't read what's saved, so there may be a study that the page can't see.
-pub live is_unavailable = @shelf.is_unavailable
+pub live did_browser_refuse_to_read = @shelf.did_browser_refuse_to_read
 
 // Every page test checks this after each event, so a change that isn't saved fails any test that
 // makes it.
-tested claim @study.groups.is_empty() or saved_study() == @study
+tested claim @study.groups.is_empty() or @shelf.saved_study() == @study
 
 task load_at_start {
   await until not @shelf.is_loading
@@ -43,45 +42,23 @@ task load_at_start {
 }
 
 fn load() {
-  saved = saved_study()
-  @was_unreadable = saved is none and (@shelf.all.has("decks") or @shelf.unreadable.size > 0)
+  saved = @shelf.saved_study()
+  @is_saved_study_damaged = saved is none and @shelf.has_signs_of_a_study()
   @study = saved else Study(:version_and_stars)
-  @is_example = saved is not none and @shelf.all.has("example")
+  @is_example = saved is not none and @shelf.has_the_example()
   @edition += 1
   drafts.discard_all()
 }
 
-fn saved_study() -> Study? {
-  some(:decks(decks)) = @shelf.all.get("decks") else return none
-  some(:work(saved)) = @shelf.all.get(work_key()) else return none
-  var work = copy saved
-  work.catch_up(decks)
-  Study.restore(decks, work)
-}
-
-// Each study keeps its work under a key of its own, so a save that comes late from another tab
-// can't put one study's marks on another's reviews. An older study has just "work".
-fn work_key() -> Text {
-  if @shelf.all.get("work_key") is some(:work_key(key)) { key } else { "work" }
-}
-
-fn save_work() { @shelf.set(work_key(), :work(@study.work())) }
+fn save_work() { @shelf.save_work(@study) }
 
 fn save_all() {
-  @shelf.set("decks", :decks(@study.decks()))
-  @shelf.set("work_key", :work_key(work_key()))
-  if @is_example { @shelf.set("example", :example_flag) } else { @shelf.remove("example") }
-  save_work()
-  @was_unreadable = false
-}
-
-fn clear_shelf() {
-  for key in @shelf.all.keys() + @shelf.unreadable { @shelf.remove(key) }
+  @shelf.save_all(@study, @is_example)
+  @is_saved_study_damaged = false
 }
 
 fn begin(take new_study: Study) {
-  clear_shelf()
-  @shelf.set("work_key", :work_key("work-{Random.below(1 << 53)}"))
+  @shelf.clear_for_a_new_study()
   @study = new_study
 }
 
@@ -104,7 +81,7 @@ pub fn restore_backup(text: Str) -> Bool {
 }
 
 pub fn erase() {
-  clear_shelf()
+  @shelf.clear()
   load()
 }
 

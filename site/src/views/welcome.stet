@@ -18,7 +18,7 @@ action open_backup(file: File) {
 pub view Welcome() {
   <main class="welcome">
     // This comes before every button that starts a study, even on a phone.
-    if store.is_unavailable {
+    if store.did_browser_refuse_to_read {
       <p class="alert danger unavailable" role="alert">
         "This browser wouldn't read what's saved in it. Reloading the page may help. "
         "If you have a study here, starting another may replace it."
@@ -55,7 +55,7 @@ pub view Welcome() {
     </section>
     <section class="card stack start">
       <h2>"Start with your reviews"</h2>
-      if store.was_unreadable {
+      if store.is_saved_study_damaged {
         <p class="alert danger" role="alert">
           "The study saved in this browser couldn't be read. Starting another will replace it."
         </p>
