@@ -7,10 +7,10 @@ import ./estimate { Estimate, estimate }
 import ./figures
 import ./findings { tally, themes_on }
 import ./marks { Theme, Verdict }
-import ./names { by_version }
 import ./sample { Sample }
 import ./sides { Side, groups_on, side_of }
 import ./study { Study }
+import ./versions { by_version }
 
 pub const caution = "Different players reviewed each version, so a change doesn't prove its cause."
 pub const no_rows = "No topic has been marked on a finished card of either side."
@@ -40,7 +40,7 @@ pub fn comparison_of(study: Study) -> Comparison? {
   claim if result is some(it) {
     it.before.groups == groups_on(:before, study.groups, study.sides)
       and it.after.groups == groups_on(:after, study.groups, study.sides)
-      and it.rows == rows_of(study.sample, it.before.groups, it.after.groups)
+      and it.rows == ranked_rows(study.sample, it.before.groups, it.after.groups)
   }
 
   // No review is compared with itself.
@@ -50,7 +50,7 @@ pub fn comparison_of(study: Study) -> Comparison? {
 
   (before, after) = (lineup_of(study, :before), lineup_of(study, :after))
   if before.groups.is_empty() or after.groups.is_empty() { return none }
-  rows = rows_of(study.sample, before.groups, after.groups)
+  rows = ranked_rows(study.sample, before.groups, after.groups)
   Comparison { before, after, rows }
 }
 
@@ -68,7 +68,7 @@ fn lineup_of(study: Study, side: Side) -> Lineup {
 }
 
 // This isn't given the clippings from searches.
-fn rows_of(sample: Sample, before: [Size], after: [Size]) -> List<Row> {
+fn ranked_rows(sample: Sample, before: [Size], after: [Size]) -> List<Row> {
   claim every row in result { row == row_of(sample, before, after, row.theme) }
 
   // Every theme on a finished card of either side is listed once, and no other is.

@@ -1,4 +1,5 @@
 import ./fixtures { alike, study_of }
+import ./versions { by_version_and_batch }
 
 test "groups are shown by version, batch and stars" {
   var study =
@@ -6,5 +7,5 @@ test "groups are shown by version, batch and stars" {
   study.add_batch(alike(5, 1, "1.9"), 2)
   expect in_order(study.groups).map(at => group_name(study.groups[at].label))
     == ["2★ on No version", "1★ on 1.9", "5★ on 1.9", "1★ on 1.9 (batch 2)", "5★ on 1.10"]
-  expect by_release(study.groups).map(band => band.size) == [4, 5, 5, 1]
+  expect by_version_and_batch(study.groups).map(band => band.size) == [4, 5, 5, 1]
 }

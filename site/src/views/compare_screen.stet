@@ -2,8 +2,8 @@
 import icons { Icon }
 import ../rules/comparison { Comparison, Lineup, caution, comparison_of, no_rows }
 import ../rules/marks { Theme, Verdict }
-import ../rules/names { by_version }
 import ../rules/sides { Side }
+import ../rules/versions { by_version }
 import ../screens
 import ../store
 import ./change_table { ChangeTable }

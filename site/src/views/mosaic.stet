@@ -3,7 +3,7 @@
 import ../rules/figures
 import ../rules/coverage { coverage_of }
 import ../rules/estimate { Tally }
-import ../rules/names { by_release }
+import ../rules/versions { by_version_and_batch }
 import ../store
 
 const most_dots = 60
@@ -11,7 +11,7 @@ const most_dots = 60
 // With `tallies`, each tile is filled as far as its reviews have the theme, so that the colored
 // area is the estimate. Without, it has a dot for each card that was dealt from it.
 pub view Mosaic(tallies: [Tally] = [], ...div) {
-  live bands = by_release(store.study.groups)
+  live bands = by_version_and_batch(store.study.groups)
 
   <div class="mosaic" ...>
     for band in @bands {

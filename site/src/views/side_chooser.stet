@@ -1,7 +1,7 @@
 // Where each version is put in Before, After or neither.
 import ../rules/figures
-import ../rules/names { Band }
 import ../rules/sides { Side }
+import ../rules/versions { Band }
 import ../store
 
 const choices: List<Side?> = [Side.before, Side.after, none]
