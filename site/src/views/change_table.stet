@@ -4,7 +4,8 @@ import ../rules/comparison { Comparison, Row }
 import ../rules/estimate { Estimate }
 import ../rules/figures
 import ../rules/marks { Theme, Verdict }
-import ./range_bar { ChangeBar, Share, axis_reach }
+import ./range_bars { ChangeBar, axis_reach }
+import ./share { Share }
 
 // `topic` draws the first cell of a row.
 pub view ChangeTable(compared: Comparison, verdict: Verdict, topic: view(Theme)) {

@@ -7,7 +7,7 @@ import ../rules/versions { by_version }
 import ../screens
 import ../store
 import ./change_table { ChangeTable }
-import ./range_bar { Legend }
+import ./range_bars { Legend }
 import ./side_chooser { SideChooser }
 import ./side_quotes { SideQuotes }
 

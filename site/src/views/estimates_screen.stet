@@ -9,7 +9,8 @@ import ../rules/figures
 import ../rules/marks { Theme, Verdict }
 import ../screens
 import ../store
-import ./range_bar { Legend, RangeBar, Share, axis_end }
+import ./range_bars { Legend, RangeBar, axis_end }
+import ./share { Share }
 import ./theme_detail { ThemeDetail }
 
 data Row { topic: Text, overall: Estimate }

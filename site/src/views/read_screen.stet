@@ -9,9 +9,9 @@ import ../rules/figures
 import ../rules/offers { offer_for }
 import ../screens
 import ../store
+import ./bar_list { Bar, BarList }
 import ./marker { Marker, next_step, run_shortcut }
 import ./mosaic { Mosaic }
-import ./range_bar { BarList, Bar }
 import ./tags { ThemeTag }
 
 const extra_cards = 20

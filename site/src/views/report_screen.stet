@@ -10,7 +10,7 @@ import ../rules/spreadsheets { comparison_sheet, quotes_sheet }
 import ../store
 import ./change_table { ChangeTable }
 import ./quote_list { QuoteList }
-import ./range_bar { RangeBar, axis_end }
+import ./range_bars { RangeBar, axis_end }
 
 const quote_counts: List<Size> = [1, 2, 3, 5, 10]
 

@@ -4,9 +4,9 @@ import ../rules/findings { Finding }
 import ../rules/quotes
 import ../rules/versions { shares_by_version }
 import ../store
+import ./bar_list { Bar, BarList }
 import ./mosaic { Mosaic }
 import ./quote_list { QuoteList }
-import ./range_bar { Bar, BarList }
 import ./rename_dialog { RenameDialog }
 import ./tags { ThemeTag }
 

@@ -22,15 +22,6 @@
 .around-zero { border: 0; background: linear-gradient(var(--border), var(--border)) center / 100% 1px no-repeat; }
 .zero { left: calc(50% - 0.5px); width: 1px; height: 100%; background: var(--foreground); }
 
-.share { font-variant-numeric: tabular-nums; white-space: nowrap; }
-.share small { color: var(--muted-foreground); font-weight: 400; }
-
-.bars { display: grid; grid-template-columns: fit-content(30%) 1fr auto; gap: 0.5rem 0.75rem; margin: 0; padding: 0; }
-.bars li { display: grid; grid-column: 1 / -1; grid-template-columns: subgrid; align-items: center; margin: 0; }
-.name { overflow: hidden; text-overflow: ellipsis; white-space: nowrap; }
-.figure { line-height: 1.15; text-align: end; }
-.figure > small { display: block; font-size: 0.75rem; }
-
 .legend { display: flex; flex-wrap: wrap; gap: 0.25rem 1.25rem; margin: 0; padding: 0; color: var(--muted-foreground); font-size: 0.8125rem; }
 .legend li { display: flex; align-items: center; gap: 0.4rem; margin: 0; }
 .legend .range, .legend .unknown-part { width: 1.5rem; }

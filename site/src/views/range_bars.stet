@@ -1,5 +1,5 @@
-// An estimate drawn as a dot on its range. The part of the range that's owed to unknown groups is
-// striped.
+// The bars that draw an estimate or a change as a dot on its range, and the legend that explains
+// them. Whatever is owed to unknown groups is striped.
 import ../rules/change { Change }
 import ../rules/estimate { Estimate, per_review }
 import ../rules/figures
@@ -40,6 +40,11 @@ pub view RangeBar(estimate: Estimate, axis_end: Int, truth: Int? = none) {
   </div>
 }
 
+// This takes the place of a RangeBar where nothing has been read.
+pub view UnknownBar() {
+  <div class="track"><div class="unknown-part whole"></div></div>
+}
+
 // Returns how many points an axis has to reach on each side of zero, to fit these ranges.
 pub fn axis_reach(changes: [Change]) -> Int {
   furthest = changes.map(it => it.rounded_range()).map(((low, high)) => max(-low, high)).max()
@@ -73,40 +78,6 @@ pub view ChangeBar(change: Change, reach: Int) {
     <div class="zero"></div>
     <div class="likely" style.left="{50.0 + F64(change.likely) * @scale}%"></div>
   </div>
-}
-
-// A share says so when there are unknown groups that it leaves out.
-pub view Share(estimate: Estimate) {
-  <b class="share">
-    {figures.share(estimate)}
-    if estimate.has_unknown() {
-      <small data-tip="Plus an unknown part of {figures.reviews(estimate.unknown)}">" + ?"</small>
-    }
-  </b>
-}
-
-// `estimate` is none if it's unknown.
-pub data Bar { key name: Text, estimate: Estimate? }
-
-pub view BarList(bars: [Bar]) {
-  live end = axis_end(bars.filter_map(bar => bar.estimate))
-
-  <ul class="bars">
-    for bar in bars {
-      <li>
-        <div class="name">{bar.name}</div>
-        if bar.estimate is some(estimate) {
-          <RangeBar estimate={estimate} axis_end={@end}/>
-          <div class="figure">
-            <Share estimate={estimate}/> <small class="muted">" {figures.range(estimate)}"</small>
-          </div>
-        } else {
-          <div class="track"><div class="unknown-part whole"></div></div>
-          <div class="figure muted">"Unknown"</div>
-        }
-      </li>
-    }
-  </ul>
 }
 
 pub view Legend(has_unknown: Bool, has_truth: Bool) {
